@@ -1,0 +1,34 @@
+import ./samples { small_plan }
+
+// Returns the message with which the sample is refused, after one part of it is replaced.
+fn refusal(part: Str, replacement: Str) -> Text {
+  _ = parse(small_plan.replace(part, replacement)) catch e { return e.message }
+  "accepted"
+}
+
+test "a plan is read" {
+  plan = parse(small_plan)
+  expect plan.pool.radius() == 0.5
+  expect plan.pool.pumps[0].speed_cm_s == 30.0
+  expect plan.bowls.map(bowl => "{bowl.name} {bowl.pitch}").join(", ")
+    == "rice E5, soup C5, salad G4, tea A#5"
+}
+
+test "a mistake is reported with its place" {
+  expect refusal("14", "0.14") == "line 8: bowls[0].diameter_cm: must be 4 to 100"
+  expect refusal("C5", "H5").starts_with("line 9: bowls[1].pitch: must be a pitch")
+  expect refusal("tea", `t\nea`) == "line 11: bowls[3].name: must be one line of text"
+  expect refusal("-0.35", "-0.51") == "pool.pumps[0]: is outside the pool"
+  expect refusal("ring_seconds", "ring").starts_with("line 8: bowls[0].ring: ")
+}
+
+test "a bowl can't be listed twice" {
+  expect refusal("tea", each("soup", "soup ")) == `bowls[3]: "soup" is listed twice`
+}
+
+test "a damaged plan is read or refused, and never panics" (position: u16, new_byte: u8?) {
+  var damaged = copy small_plan.bytes
+  index = Int(position) % damaged.size
+  if new_byte is some(byte) { damaged[index] = byte } else { damaged.truncate(index) }
+  _ = parse(damaged.utf8_lossy()) catch _ { return }
+}

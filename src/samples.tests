@@ -1,0 +1,17 @@
+// Plans and bowls that several modules' tests share.
+
+pub const small_plan = """
+  \{
+    "pool": \{
+      "diameter_m": 1.0,
+      "pumps": [\{"x_m": 0, "y_m": -0.35, "heading_degrees": 10, "speed_cm_s": 30}]
+    },
+    "wish": \{"chimes_per_minute": 40},
+    "bowls": [
+      \{"name": "rice", "diameter_cm": 14, "pitch": "E5", "ring_seconds": 0.3},
+      \{"name": "soup", "diameter_cm": 18, "pitch": "C5", "ring_seconds": 0.3},
+      \{"name": "salad", "diameter_cm": 24, "pitch": "G4", "ring_seconds": 0.4},
+      \{"name": "tea", "diameter_cm": 12, "pitch": "A#5", "ring_seconds": 0.2}
+    ]
+  }
+  """
