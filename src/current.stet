@@ -1,0 +1,68 @@
+// The steady current on the pool's surface. It's a swirl that the pumps drive together, plus a jet
+// at each pump. Neither crosses the wall, and neither gathers water anywhere, so bowls keep
+// circling and don't collect in one spot.
+import vectors { Vec2 }
+import ./plan { Pool, Pump }
+
+// A position in meters from the pool's center, or a velocity in meters a second.
+pub type Vector = Vec2<F64>
+
+// A jet is the stream between two vortices that turn opposite ways. This is the distance from the
+// pump to each of them, and the size of their cores, in pool radii.
+const jet_half_width = 0.15
+
+// How much of a jet's speed the swirl gets, if the pump is at the wall and points along it.
+const swirl_share = 0.7
+
+// `center` is in pool radii. A vortex of positive strength turns counterclockwise.
+data Vortex { center: Vector, strength: F64 }
+
+pub type Current { pub readonly radius: F64, swirl: F64, vortices: List<Vortex> }
+
+pub fn place_of(pump: Pump) -> Vector { Vec2 { x: pump.x_m, y: pump.y_m } }
+
+pub fn direction_of(pump: Pump) -> Vector {
+  angle = pump.heading_degrees.to_radians()
+  Vec2 { x: angle.cos(), y: angle.sin() }
+}
+
+pub fn Current.new(pool: Pool) -> Current {
+  var torque = 0.0, vortices = List<Vortex>()
+  for pump in pool.pumps {
+    place = place_of(pump) / pool.radius()
+    direction = direction_of(pump)
+    speed = pump.speed_cm_s / 100.0
+    torque += place.cross(direction) * speed * speed
+
+    // In open water, this strength gives the stream exactly the pump's speed.
+    strength = speed * jet_half_width
+    to_left = direction.perpendicular() * jet_half_width
+    vortices.push(Vortex { center: place + to_left, strength })
+    vortices.push(Vortex { center: place - to_left, strength: -strength })
+  }
+
+  // The swirl speeds up until its drag, which grows as the square of its speed, matches the torque.
+  swirl = swirl_share * torque.abs().sqrt().copysign(torque)
+  Current { radius: pool.radius(), swirl, vortices }
+}
+
+// Includes the vortex's mirror image beyond the wall, which cancels the flow through the wall.
+fn Vortex.velocity_at(self, point: Vector) -> Vector {
+  core = jet_half_width * jet_half_width
+  offset = point - @center
+  own = offset / (offset.length_squared() + core)
+
+  reach = @center.length_squared()
+  image_distance = 1.0 - 2.0 * point.dot(@center) + point.length_squared() * reach
+  image = (point * reach - @center) / (image_distance + core)
+  (own - image).perpendicular() * @strength
+}
+
+pub fn Current.velocity_at(self, position: Vector) -> Vector {
+  point = position / @radius
+
+  // The wall holds the outer water back, so bowls on inner paths overtake those outside them.
+  var velocity = point.perpendicular() * (@swirl * (1.0 - 0.5 * point.length_squared()))
+  for vortex in @vortices { velocity += vortex.velocity_at(point) }
+  velocity
+}
