@@ -1,0 +1,79 @@
+// Decides which touches between bowls are collisions that chime.
+
+// Two different bowls, by their positions in the list of those that are afloat.
+pub data Pair { first: Size, second: Size } where first < second
+
+// A touch. `sample` is its time in the recording, and `speed_um_s` is how fast the bowls were
+// closing, in micrometers a second. These are all whole numbers, so that the log can give exactly
+// what the sound is made from.
+pub data Contact { sample: Int, pair: Pair, speed_um_s: Int, x_mm: Int, y_mm: Int }
+
+// A slower touch than this makes no sound that could be heard.
+pub const quietest_speed_um_s = 4000
+
+// Bowls have parted once there's this much water between them, in meters.
+pub const parting_gap = 0.01
+
+// Remembers the pairs that have touched and haven't parted since.
+pub type Tracker { pub readonly resting: Set<Pair> }
+
+pub fn Tracker.new() -> Tracker { Tracker { resting: Set() } }
+
+// Whether the touch at `at` is audible, and is the first of a pair that wasn't at rest.
+spec fn is_fresh_knock(resting: Set<Pair>, touches: [Contact], at: Int) -> Bool {
+  0 <= at < touches.size
+    and touches[at].speed_um_s >= quietest_speed_um_s
+    and not resting.has(touches[at].pair)
+    and every earlier in 0..at { touches[earlier].pair != touches[at].pair }
+}
+
+// Takes one step of the simulation, and returns the touches in it that chime. `near` has the pairs
+// that are closer than `parting_gap`.
+pub fn Tracker.chimes(edit self, near: Set<Pair>, touches: [Contact]) -> List<Contact> {
+  // A pair is at rest from when it touches until it parts.
+  claim every touch in touches { @resting.has(touch.pair) }
+  claim every pair in near {
+    if (old @resting).has(pair) { @resting.has(pair) }
+  }
+
+  claim every pair in @resting {
+    ((old @resting).has(pair) and near.has(pair)) or touches.any(touch => touch.pair == pair)
+  }
+
+  // A pair that's at rest doesn't chime, and no pair chimes twice in a step.
+  claim every chime in result {
+    not ((old @resting).has(chime.pair) and near.has(chime.pair))
+  }
+
+  claim every j in 0..result.size {
+    every i in 0..j { result[i].pair != result[j].pair }
+  }
+
+  // Only audible touches chime, and every one that ends a parting does.
+  claim every chime in result {
+    touches.has(chime) and chime.speed_um_s >= quietest_speed_um_s
+  }
+
+  claim every at, touch in touches {
+    if is_fresh_knock(old @resting, touches, at) { result.has(touch) }
+  }
+
+  @resting.retain(pair => near.has(pair))
+  var chimes = List<Contact>()
+  for done, touch in touches {
+    invariant every pair in @resting {
+      ((old @resting).has(pair) and near.has(pair))
+        or touches[..done].any(each => each.pair == pair)
+    }
+
+    invariant every at in 0..done {
+      if is_fresh_knock(old @resting, touches, at) { chimes.has(touches[at]) }
+    }
+
+    if @resting.has(touch.pair) { continue }
+    @resting.add(touch.pair)
+    if touch.speed_um_s >= quietest_speed_um_s { chimes.push(touch) }
+  }
+
+  chimes
+}
