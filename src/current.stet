@@ -21,8 +21,10 @@ pub type Current { pub readonly radius: F64, swirl: F64, vortices: List<Vortex> 
 
 pub fn place_of(pump: Pump) -> Vector { Vec2 { x: pump.x_m, y: pump.y_m } }
 
-pub fn direction_of(pump: Pump) -> Vector {
-  angle = pump.heading_degrees.to_radians()
+pub fn direction_of(pump: Pump) -> Vector { toward_degrees(pump.heading_degrees) }
+
+pub fn toward_degrees(degrees: F64) -> Vector {
+  angle = degrees.to_radians()
   Vec2 { x: angle.cos(), y: angle.sin() }
 }
 
@@ -65,4 +67,19 @@ pub fn Current.velocity_at(self, position: Vector) -> Vector {
   var velocity = point.perpendicular() * (@swirl * (1.0 - 0.5 * point.length_squared()))
   for vortex in @vortices { velocity += vortex.velocity_at(point) }
   velocity
+}
+
+// The root mean square of the speed over the whole surface.
+pub fn Current.typical_speed(self) -> F64 {
+  points = evenly_spread(200)
+  total = points.sum(point => @velocity_at(point * @radius).length_squared())
+  (total / F64(points.size)).sqrt()
+}
+
+// Covers a circle of radius 1 evenly, in the way of a sunflower's seeds.
+pub fn evenly_spread(count: Size) -> List<Vector> {
+  golden_angle = 137.508
+  List.filled_by(count, i => {
+    toward_degrees(golden_angle * F64(i)) * ((F64(i) + 0.5) / F64(count)).sqrt()
+  })
 }

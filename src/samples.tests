@@ -1,4 +1,6 @@
 // Plans and bowls that several modules' tests share.
+import ./pitch { Pitch }
+import ./plan { Bowl, BowlCentimeters }
 
 pub const small_plan = """
   \{
@@ -15,3 +17,12 @@ pub const small_plan = """
     ]
   }
   """
+
+pub fn bowl(pitch: Str, diameter_cm: BowlCentimeters = 15.0) -> Bowl {
+  Bowl {
+    name: pitch,
+    diameter_cm,
+    pitch: Pitch.read(pitch) else panic("that's a pitch"),
+    ring_seconds: 0.2,
+  }
+}

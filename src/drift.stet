@@ -1,0 +1,210 @@
+// Floats bowls on the current, and finds when they collide. Each bowl is a disk that moves with the
+// water under it, plus a slip that comes from knocks and eddies, and that drag wears away.
+import random
+import vectors { Vec2 }
+import ./contacts { Contact, Pair, Tracker, parting_gap }
+import ./current { Current, Vector, toward_degrees }
+import ./plan { Bowl }
+import ./timing { Seconds, sample_rate }
+
+const steps_per_second = 100
+const step_samples = sample_rate / steps_per_second
+const step_seconds = 1.0 / F64(steps_per_second)
+
+// The bowls drift this long before the recording starts, so that it doesn't catch them settling.
+const settling_seconds = 10
+
+// The share of the closing speed with which a bowl rebounds from another, and from the soft wall.
+const bowl_bounce = 0.6
+const wall_bounce = 0.3
+
+const easing_passes = 4
+
+// The share of a bowl's slip that drag takes in each step.
+const drag = step_seconds / 2.0
+
+// The slip that eddies keep up along each axis, as a share of the current's typical speed.
+const eddy_share = 0.25
+
+data Floater { radius: F64, position: Vector, velocity: Vector, slip: Vector }
+
+type Drift {
+  current: Current,
+  floaters: List<Floater>,
+  left_to_right: List<Size>,  // This is kept between steps, since it's then nearly sorted.
+  tracker: Tracker,
+  eddy_push: F64,
+  rng: random.Rng,
+}
+
+// Returns the collisions in order of time. Their pairs are positions in `bowls`.
+pub fn simulate_drift(
+  current: Current,
+  bowls: [Bowl],
+  seconds: Seconds,
+  seed: Int,
+) -> List<Contact> {
+  var drift = Drift.settled(current, bowls, seed), log = List<Contact>()
+  for step in 0..seconds * steps_per_second { log.extend(drift.advance(step * step_samples)) }
+  log
+}
+
+fn Drift.settled(current: Current, bowls: [Bowl], seed: Int) -> Drift {
+  var drift = Drift.new(current, bowls, seed)
+  for step in -settling_seconds * steps_per_second..0 { _ = drift.advance(step * step_samples) }
+  drift
+}
+
+fn Drift.new(current: Current, bowls: [Bowl], seed: Int) -> Drift {
+  var rng = random.new(seed), floaters = List<Floater>()
+  for bowl in bowls {
+    floaters.push(launch(bowl.radius(), current, floaters, edit rng))
+  }
+
+  // Pushes of up to this size, either way, just make up for what drag takes.
+  eddy_push = eddy_share * current.typical_speed() * (6.0 * drag).sqrt()
+  left_to_right = List.filled_by(bowls.size, i => Size(i))
+  Drift { current, floaters, left_to_right, tracker: Tracker.new(), eddy_push, rng }
+}
+
+// Puts a bowl on open water. If it finds none, the bowls push each other apart as they settle.
+fn launch(radius: F64, current: Current, afloat: [Floater], edit rng: random.Rng) -> Floater {
+  var floater = Floater { radius, position: Vec2.zero(), velocity: Vec2.zero(), slip: Vec2.zero() }
+  for _ in 0..100 {
+    distance = (current.radius - radius) * rng.float().sqrt()
+    floater.position = toward_degrees(360.0 * rng.float()) * distance
+    if afloat.all(other => gap(floater, other) > parting_gap) { break }
+  }
+
+  floater
+}
+
+// Runs the step that begins at the sample `start`, and returns its chimes in order of time.
+fn Drift.advance(edit self, start: Int) -> List<Contact> {
+  for edit floater in @floaters {
+    eddy = Vec2 { x: 2.0 * @rng.float() - 1.0, y: 2.0 * @rng.float() - 1.0 }
+    floater.float_on(@current, eddy * @eddy_push)
+  }
+
+  near = near_pairs(@floaters, edit @left_to_right)
+  var touches = List<Contact>()
+  for pair in near {
+    @floaters.edit_two(pair.first, pair.second, (a, b) => {
+      if collide(edit a, edit b) is some(impact) { touches.push(impact.as_contact(pair, start)) }
+    })
+  }
+
+  @ease_apart(near)
+  touches.sort_by(touch => touch.sample)
+  @tracker.chimes(near, touches)
+}
+
+// In a jam, moving a bowl off one neighbor or the wall pushes it into another, so this repeats.
+fn Drift.ease_apart(edit self, near: Set<Pair>) {
+  for _ in 0..easing_passes {
+    for pair in near {
+      @floaters.edit_two(pair.first, pair.second, (a, b) => separate(edit a, edit b))
+    }
+
+    for edit floater in @floaters { floater.stay_within(@current.radius) }
+  }
+}
+
+fn Floater.float_on(edit self, current: Current, eddy: Vector) {
+  // With the water's velocity at the start of the step, a circling bowl would spiral outward.
+  halfway = @position + @velocity * (step_seconds / 2.0)
+  @slip = @slip * (1.0 - drag) + eddy
+  @velocity = current.velocity_at(halfway) + @slip
+  @position += @velocity * step_seconds
+}
+
+fn Floater.knock(edit self, change: Vector) {
+  @velocity += change
+  @slip += change
+}
+
+fn Floater.stay_within(edit self, pool_radius: F64) {
+  room = pool_radius - @radius
+  if @position.length() <= room { return }
+  outward = @position.normalize_or_zero()
+  @position = outward * room
+  @knock(outward * (-(1.0 + wall_bounce) * max(@velocity.dot(outward), 0.0)))
+}
+
+// The water between two rims, which is negative if they overlap.
+fn gap(a: Floater, b: Floater) -> F64 { (b.position - a.position).length() - a.radius - b.radius }
+
+fn Floater.left_edge(self) -> F64 { @position.x - @radius }
+
+// Finds the pairs that are closer than the parting gap, by sweeping the pool from left to right.
+fn near_pairs(floaters: [Floater], edit left_to_right: [Size]) -> Set<Pair> {
+  left_to_right.sort_with((a, b) => floaters[a].left_edge() < floaters[b].left_edge())
+  var near = Set<Pair>()
+  for at, a in left_to_right {
+    reach = floaters[a].position.x + floaters[a].radius + parting_gap
+    for b in left_to_right[at + 1..] {
+      if floaters[b].left_edge() > reach { break }
+      if gap(floaters[a], floaters[b]) < parting_gap {
+        near.add(Pair { first: min(a, b), second: max(a, b) })
+      }
+    }
+  }
+
+  near
+}
+
+// `seconds_ago` is how long before the end of the step the rims met.
+data Impact { place: Vector, speed: F64, seconds_ago: F64 }
+
+// Points from a's center to b's. Bowls with the same center can part in any direction.
+fn normal_between(a: Floater, b: Floater) -> Vector {
+  (b.position - a.position).normalize() else Vec2 { x: 1.0, y: 0.0 }
+}
+
+// How much of the giving way falls to a. Bowls are alike in shape, so mass goes as the radius
+// cubed.
+fn yielding_share(a: Floater, b: Floater) -> F64 {
+  b.radius.powi(3) / (a.radius.powi(3) + b.radius.powi(3))
+}
+
+// If the bowls touch, makes them rebound.
+fn collide(edit a: Floater, edit b: Floater) -> Impact? {
+  overlap = -gap(a, b)
+  if overlap < 0.0 { return none }
+
+  normal = normal_between(a, b)
+  speed = max((a.velocity - b.velocity).dot(normal), 0.0)
+  seconds_ago = if overlap < speed * step_seconds { overlap / speed } else { step_seconds }
+  place = a.position - a.velocity * seconds_ago + normal * a.radius
+
+  rebound = normal * (speed * (1.0 + bowl_bounce))
+  share = yielding_share(a, b)
+  a.knock(rebound * -share)
+  b.knock(rebound * (1.0 - share))
+  Impact { place, speed, seconds_ago }
+}
+
+// If the bowls overlap, moves them apart until they just touch.
+fn separate(edit a: Floater, edit b: Floater) {
+  overlap = -gap(a, b)
+  if overlap <= 0.0 { return }
+
+  push = normal_between(a, b) * overlap
+  share = yielding_share(a, b)
+  a.position -= push * share
+  b.position += push * (1.0 - share)
+}
+
+fn Impact.as_contact(self, pair: Pair, step_start: Int) -> Contact {
+  Contact {
+    sample: step_start + nearest((1.0 - @seconds_ago / step_seconds) * F64(step_samples - 1)),
+    pair,
+    speed_um_s: nearest(@speed * 1e6),
+    x_mm: nearest(@place.x * 1e3),
+    y_mm: nearest(@place.y * 1e3),
+  }
+}
+
+fn nearest(x: F64) -> Int {
+  x.round().to_int() else panic("places and speeds stay finite")
+}

@@ -1,0 +1,103 @@
+import ./plan { Pool, Pump }
+import ./samples { bowl }
+
+fn pool(speed_cm_s: F64) -> Current {
+  pump = Pump { x_m: 0.0, y_m: -0.35, heading_degrees: 10.0, speed_cm_s }
+  Current.new(Pool { diameter_m: 1.0, pumps: [pump] })
+}
+
+// These cover nearly half of the pool.
+fn crowd() -> List<Bowl> { List.filled_by(12, i => bowl("A4", 8.0 + 2.0 * F64(i))) }
+
+fn floater(radius: F64, x: F64, y: F64, speed: F64 = 0.0) -> Floater {
+  velocity = Vec2 { x: speed, y: 0.0 }
+  Floater { radius, position: Vec2 { x, y }, velocity, slip: velocity }
+}
+
+fn in_still_water(floaters: [Floater]) -> Drift {
+  Drift { ..Drift.new(pool(0.0), floaters.map(_ => bowl("A4")), 1), floaters }
+}
+
+test "a collision is found where, when and as hard as it happens" {
+  var drift = in_still_water([floater(0.1, -0.205, 0.05, speed: 0.2), floater(0.1, 0.0, 0.05)])
+  var log = List<Contact>()
+  for step in 0..100 { log.extend(drift.advance(step * step_samples)) }
+
+  // The gap of 5 mm closes in 25 ms, and drag takes a little of the speed.
+  expect log.size == 1
+  expect 1200 <= log[0].sample <= 1220
+  expect 195_000 <= log[0].speed_um_s <= 200_000
+  expect (log[0].x_mm, log[0].y_mm) == (-100, 50)
+}
+
+test "a collision keeps momentum and loses energy" {
+  var large = floater(0.2, 0.0, 0.0, speed: 0.1), small = floater(0.1, 0.25, 0.1)
+  expect collide(edit large, edit small) is not none
+  momentum = large.velocity * 8.0 + small.velocity
+  expect momentum.x.is_near(0.8, 1e-12) and momentum.y.is_near(0.0, 1e-12)
+  expect 8.0 * large.velocity.length_squared() + small.velocity.length_squared() < 0.08
+  separate(edit large, edit small)
+  expect gap(large, small).is_near(0.0, 1e-12)
+}
+
+test "bowls that are pressed together for a minute chime once" {
+  var drift = in_still_water([floater(0.1, -0.101, 0.0, speed: 0.02), floater(0.1, 0.1, 0.0)])
+  var chimes = 0
+  for step in 0..6000 {
+    drift.floaters[0].slip.x += 0.005
+    chimes += drift.advance(step * step_samples).size
+  }
+
+  expect chimes == 1
+  expect gap(drift.floaters[0], drift.floaters[1]) < 0.001
+}
+
+test "the sweep finds the same pairs as trying them all" (places: List<(u8, u8, u8)>) {
+  floaters = places.map(((radius, x, y)) => {
+    floater(0.02 + F64(radius) / 2003.0, F64(x) / 251.0, F64(y) / 251.0)
+  })
+
+  var expected = Set<Pair>(), order = List.filled_by(floaters.size, i => Size(i))
+  for second, b in floaters {
+    for first, a in floaters[..second] {
+      distance = (a.position.x - b.position.x).hypot(a.position.y - b.position.y)
+      if distance < a.radius + b.radius + 0.01 { expected.add(Pair { first, second }) }
+    }
+  }
+
+  expect near_pairs(floaters, edit order) == expected
+}
+
+test "in a crowd, bowls stay in the pool, and chime only when they meet after parting" {
+  var drift = Drift.settled(pool(each(30.0, 100.0)), crowd(), each(1..4))
+  var has_not_parted = Set<Pair>(), chimes = 0
+  for step in 0..1500 {
+    for chime in drift.advance(step * step_samples) {
+      expect gap(drift.floaters[chime.pair.first], drift.floaters[chime.pair.second]) < 0.01
+      expect not has_not_parted.has(chime.pair)
+      has_not_parted.add(chime.pair)
+      chimes += 1
+    }
+
+    // This looks after the step, when the wall or a third bowl may have closed the gap a little.
+    has_not_parted.retain(
+      pair => gap(drift.floaters[pair.first], drift.floaters[pair.second]) < 0.005
+    )
+    for at, a in drift.floaters {
+      expect a.position.length() + a.radius < 0.500001
+      expect drift.floaters[..at].all(b => gap(a, b) > -0.01)
+    }
+  }
+
+  expect chimes > 20
+}
+
+test "the log is in order, lies within the recording, and depends only on the seed" {
+  log = simulate_drift(pool(30.0), crowd(), 10, 7)
+  expect log.map(contact => contact.sample).is_sorted()
+  expect log[0].sample >= 0 and log[log.size - 1].sample < 480_000
+  expect simulate_drift(pool(30.0), crowd(), 10, 7) == log
+  expect simulate_drift(pool(30.0), crowd(), 10, 8) != log
+}
+
+test "still water is silent" { expect simulate_drift(pool(0.0), crowd(), 5, 1).is_empty() }
