@@ -3,6 +3,7 @@
 // and keep the simulation within the sizes and speeds that its time step can follow.
 import json { Json }
 import scan
+import ./harmony { Interval }
 import ./pitch { Pitch }
 
 pub data Plan { pool: Pool, bowls: List<Bowl>, wish: Wish }
@@ -16,7 +17,8 @@ pub data Pump { x_m: F64, y_m: F64, heading_degrees: Degrees, speed_cm_s: JetSpe
 // `ring_seconds` is how long the bowl can be heard after a tap, if she has timed it.
 pub data Bowl { name: Name, diameter_cm: BowlCentimeters, pitch: Pitch, ring_seconds: RingSeconds? }
 
-pub data Wish { chimes_per_minute: ChimeRate }
+// `intervals` are those that she'd like to hear between the two bowls of a collision.
+pub data Wish { chimes_per_minute: ChimeRate, intervals: Intervals = harmony.consonances }
 
 pub type PoolMeters = F64 where 0.3 <= it <= 100.0, "must be 0.3 to 100"
 pub type Degrees = F64 where -360.0 <= it <= 360.0, "must be -360 to 360"
@@ -24,6 +26,7 @@ pub type JetSpeed = F64 where 0.0 <= it <= 100.0, "must be 0 to 100"
 pub type BowlCentimeters = F64 where 4.0 <= it <= 100.0, "must be 4 to 100"
 pub type RingSeconds = F64 where 0.1 <= it <= 60.0, "must be 0.1 to 60"
 pub type ChimeRate = Int where 1 <= it <= 100_000
+pub type Intervals = List<Interval> where it.size > 0, "must name an interval"
 pub type Name = Text where is_name(it), "must be one line of text"
 
 pub Plan is Json

@@ -22,6 +22,14 @@ test "a mistake is reported with its place" {
   expect refusal("ring_seconds", "ring").starts_with("line 8: bowls[0].ring: ")
 }
 
+test "she can name the intervals that she wants" {
+  expect parse(small_plan).wish.intervals == harmony.consonances
+  expect parse(
+    small_plan.replace("40", `40, "intervals": ["fifth", "major_second"]`)
+  ).wish.intervals == [:fifth, :major_second]
+  expect refusal("40", `40, "intervals": []`) == "line 6: wish.intervals: must name an interval"
+}
+
 test "a bowl can't be listed twice" {
   expect refusal("tea", each("soup", "soup ")) == `bowls[3]: "soup" is listed twice`
 }

@@ -1,4 +1,5 @@
 // Plans and bowls that several modules' tests share.
+import ./contacts { Contact, Pair }
 import ./pitch { Pitch }
 import ./plan { Bowl, BowlCentimeters }
 
@@ -25,4 +26,8 @@ pub fn bowl(pitch: Str, diameter_cm: BowlCentimeters = 15.0) -> Bowl {
     pitch: Pitch.read(pitch) else panic("that's a pitch"),
     ring_seconds: 0.2,
   }
+}
+
+pub fn contact(first: Size, second: Size, sample: Int = 0) -> Contact {
+  Contact { sample, pair: Pair { first, second }, speed_um_s: 50_000, x_mm: 0, y_mm: 0 }
 }

@@ -1,0 +1,27 @@
+import ./samples { bowl, contact }
+
+// Scores half a minute, in which she wants 10 chimes.
+fn score_with(fifths: Size, tritones: Size) -> Score {
+  log = List.filled(fifths, contact(0, 1)) + List.filled(tritones, contact(0, 2))
+  score_of(log, [bowl("C4"), bowl("G4"), bowl("F#4")], Wish { chimes_per_minute: 20 }, 30)
+}
+
+test "the wanted rate of wanted intervals is a perfect score" {
+  expect score_with(10, 0) == Score { chimes: 10, density: whole, harmony: whole, total: whole }
+}
+
+test "too few chimes and too many cost the same" {
+  expect score_with(each(5, 20), 0).total == 500_000
+}
+
+test "unwanted intervals cost up to three quarters of the score" {
+  expect score_with(6, 4) == Score { chimes: 10, density: whole, harmony: 600_000, total: 700_000 }
+  expect score_with(0, 10).total == 250_000
+}
+
+test "the wish decides which intervals are wanted" {
+  wish = Wish { chimes_per_minute: 1, intervals: [:tritone] }
+  expect score_of([contact(0, 1)], [bowl("C4"), bowl("F#4")], wish, 60).total == whole
+}
+
+expect score_with(0, 0).total == 0
