@@ -1,7 +1,7 @@
 // Plans and bowls that several modules' tests share.
 import ./contacts { Contact, Pair }
 import ./pitch { Pitch }
-import ./plan { Bowl, BowlCentimeters }
+import ./plan { Bowl, BowlCentimeters, Plan }
 
 pub const small_plan = """
   \{
@@ -30,4 +30,12 @@ pub fn bowl(pitch: Str, diameter_cm: BowlCentimeters = 15.0) -> Bowl {
 
 pub fn contact(first: Size, second: Size, sample: Int = 0) -> Contact {
   Contact { sample, pair: Pair { first, second }, speed_um_s: 50_000, x_mm: 0, y_mm: 0 }
+}
+
+// The small plan's pool and wish, with other bowls.
+pub fn plan_with(bowls: [Bowl]) -> Plan { Plan { ..plan.parse(small_plan), bowls } }
+
+// Two octaves of semitones, which cover a third of the small plan's pool.
+pub fn chromatic_bowls() -> List<Bowl> {
+  List.filled_by(24, i => bowl("{Pitch { cents: 6000 + 100 * i }}", 12.0))
 }

@@ -1,0 +1,52 @@
+import ./samples { bowl, chromatic_bowls, plan_with }
+
+// Asks for selections until there are no more, by both ways of making them.
+fn every_proposal(plan: Plan, seed: Int) -> List<Selection> {
+  var proposer = Proposer.new(plan, seed) else return []
+  var all: List<Selection> = [proposer.fresh(0.5) else panic("there's always a first")]
+  while proposer.vary(all[0], 1.0) is some(selection) { all.push(selection) }
+  all
+}
+
+fn fits_in_half_the_pool(plan: Plan, selection: Selection) -> Bool {
+  selection.bowls(plan.bowls).sum(each => each.diameter_cm * each.diameter_cm) <= 5000.0001
+}
+
+test "of a few bowls, each set of two or more that fits is proposed once" (
+  sizes: [u8; 4],
+  seed: Int,
+) {
+  plan = plan_with(sizes.map(size => bowl("A4", 4.0 + F64(size) / 4.0)))
+  expected = List
+    .filled_by(16, mask => Selection {
+      is_chosen: List.filled_by(4, at => ((mask >> at) & 1) == 1),
+    })
+    .filter(selection => selection.size() >= 2 and fits_in_half_the_pool(plan, selection))
+  proposed = every_proposal(plan, seed)
+  expect proposed.size == expected.size and Set.of(proposed) == Set.of(expected)
+}
+
+test "there's nothing to propose unless two bowls fit" {
+  expect Proposer.new(plan_with([]), 1) is none
+  expect Proposer.new(plan_with([bowl("A4")]), 1) is none
+  expect Proposer.new(plan_with([bowl("A4", 50.0), bowl("B4", 51.0)]), 1) is none
+  expect Proposer.new(plan_with([bowl("A4", 50.0), bowl("B4", 50.0)]), 1) is not none
+}
+
+test "a fresh selection follows the wish's harmony" {
+  plan = plan_with(chromatic_bowls())
+  var proposer = Proposer.new(plan, each(0..20)) else panic("they fit")
+  bowls = (proposer.fresh(0.15) else panic("it's the first")).bowls(plan.bowls)
+  expect bowls.size == 3
+  for at, a in bowls {
+    expect bowls[..at].all(b => harmony.fit(a.pitch, b.pitch, harmony.consonances) == 100)
+  }
+}
+
+test "a selection grows if it chimed too seldom, and shrinks if too often" {
+  plan = plan_with(chromatic_bowls())
+  var proposer = Proposer.new(plan, each(0..20)) else panic("they fit")
+  parent = Selection { is_chosen: List.filled_by(24, at => at < 10) }
+  expect (proposer.vary(parent, 4.0) else parent).size() > 13
+  expect (proposer.vary(parent, 0.25) else parent).size() < 8
+}
