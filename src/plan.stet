@@ -42,7 +42,15 @@ pub fn Pool.radius(self) -> F64 { @diameter_m / 2.0 }
 // In meters, like every length in the simulation.
 pub fn Bowl.radius(self) -> F64 { @diameter_cm / 200.0 }
 
+pub spec fn has_distinct_names(bowls: [Bowl]) -> Bool {
+  every j in 0..bowls.size {
+    every i in 0..j { bowls[i].name != bowls[j].name }
+  }
+}
+
 pub fn parse(text: Str) -> Plan {
+  claim if succeeds { has_distinct_names(result.bowls) }
+
   plan = json.decode_strict<Plan>(text, accepts_non_finite: false) catch e {
     line = if e.offset is some(at) { "line {scan.position(text, at).line}: " } else { "" }
     field = if e.path.is_empty() { "" } else { "{e.path}: " }

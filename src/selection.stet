@@ -1,16 +1,10 @@
 // A choice among the bowls that the artist owns.
-import ./plan { Bowl }
+import ./plan { Bowl, has_distinct_names }
 
 // There's one flag for each bowl in the plan, so no selection can name a bowl twice.
 pub data Selection { is_chosen: List<Bool> }
 
 pub fn Selection.size(self) -> Size { @is_chosen.count(is_chosen => is_chosen) }
-
-pub spec fn has_distinct_names(bowls: [Bowl]) -> Bool {
-  every j in 0..bowls.size {
-    every i in 0..j { bowls[i].name != bowls[j].name }
-  }
-}
 
 pub spec fn are_among(bowls: [Bowl], owned: [Bowl]) -> Bool {
   every bowl in bowls {

@@ -1,0 +1,118 @@
+// Runs the trials, and picks the best.
+import parallel
+import ./contacts { Contact }
+import ./current { Current }
+import ./drift { simulate_drift }
+import ./plan { Bowl, Plan, has_distinct_names }
+import ./proposals { Proposer }
+import ./score { Score, score_of }
+import ./selection { Selection, are_among }
+import ./timing { Seconds }
+
+// This many trials run side by side, and the next ones learn from them. It doesn't depend on the
+// number of cores, so that every machine makes the same piece.
+const round_size = 8
+
+pub type TrialCount = Int where 1 <= it
+
+pub data Settings { seconds: Seconds, trials: TrialCount, seed: Int }
+
+pub data Trial { selection: Selection, score: Score }
+
+// What happens when one selection is floated. The log's pairs are positions in `bowls`.
+pub data Performance { bowls: List<Bowl>, log: List<Contact>, score: Score }
+
+// `performance` is that of the trial at `best`.
+pub data Piece { trials: List<Trial>, best: Size, performance: Performance }
+
+pub table NoPiece | message: Str {
+  no_room         | "it takes two bowls that together cover no more than half of the pool"
+  silence         | "no bowls chimed in any trial, so try stronger pumps, a smaller pool or more --seconds"
+}
+
+pub fn compose(plan: Plan, settings: Settings) -> Piece {
+  // The performance has the best trial's score, and no trial scored more.
+  claim if succeeds {
+    result.best < result.trials.size
+      and result.trials[result.best].score == result.performance.score
+  }
+
+  claim if succeeds {
+    every trial in result.trials { trial.score.total <= result.performance.score.total }
+  }
+
+  // Its bowls are hers, and none is used twice.
+  claim if succeeds { are_among(result.performance.bowls, plan.bowls) }
+  claim if succeeds and has_distinct_names(plan.bowls) {
+    has_distinct_names(result.performance.bowls)
+  }
+
+  current = Current.new(plan.pool)
+  trials = run_trials(plan, current, settings)
+  best = best_of(trials) else fail NoPiece.no_room
+  if trials[best].score.chimes == 0 { fail NoPiece.silence }
+
+  // Keeping every trial's log could take gigabytes, and drifting again gives the same one.
+  performance = perform(plan, current, settings, trials[best].selection)
+  Piece { trials, best, performance }
+}
+
+// The earliest trial wins a tie.
+fn best_of(trials: [Trial]) -> Size? { trials.find_max_by(trial => trial.score.total) }
+
+fn perform(plan: Plan, current: Current, settings: Settings, selection: Selection) -> Performance {
+  claim result.score == score_of(result.log, result.bowls, plan.wish, settings.seconds)
+
+  bowls = selection.bowls(plan.bowls)
+  log = simulate_drift(current, bowls, settings.seconds, settings.seed)
+  score = score_of(log, bowls, plan.wish, settings.seconds)
+  Performance { bowls, log, score }
+}
+
+// Runs fewer trials than the settings ask for only if it finds no new selection to try.
+fn run_trials(plan: Plan, current: Current, settings: Settings) -> List<Trial> {
+  claim every trial in result {
+    trial.score == perform(plan, current, settings, trial.selection).score
+  }
+
+  var proposer = Proposer.new(plan, settings.seed) else return []
+  var trials = List<Trial>()
+  wanted_chimes = F64(plan.wish.chimes_per_minute * settings.seconds) / 60.0
+  while trials.size < settings.trials {
+    count = min(round_size, settings.trials - trials.size)
+    round = next_round(edit proposer, trials, count, wanted_chimes)
+    trials.append(parallel.map(round, selection => {
+      Trial { selection, score: perform(plan, current, settings, selection).score }
+    }))
+
+    if round.size < count { break }
+  }
+
+  trials
+}
+
+// The first round tries sizes from small to large. Each later one varies the best trials so far.
+fn next_round(
+  edit proposer: Proposer,
+  trials: [Trial],
+  count: Int,
+  wanted_chimes: F64,
+) -> List<Selection> {
+  leaders = trials.sorted_by(trial => -trial.score.total)
+  var round = List<Selection>()
+  for slot in 0..count {
+    proposal = if leaders.is_empty() {
+      proposer.fresh(F64(slot + 1) / F64(count))
+    } else {
+      // Following more than one leader keeps a lucky trial from steering the whole search.
+      parent = leaders[slot % min(leaders.size, 4)]
+
+      // A silent trial counts as half a chime.
+      proposer.vary(parent.selection, wanted_chimes / max(F64(parent.score.chimes), 0.5))
+    }
+
+    round.push(proposal else break)
+  }
+
+  round
+}

@@ -1,0 +1,45 @@
+import ./plan { Pool }
+import ./samples { bowl, chromatic_bowls, plan_with, small_plan }
+
+test "the piece is the best of the trials, and has only her bowls, once each" {
+  given = plan_with(chromatic_bowls())
+  settings = Settings { seconds: 10, trials: each(1, 8, 11), seed: each(1, 2) }
+  piece = compose(given, settings)
+  expect piece.trials.size == settings.trials
+  expect Set.of(piece.trials.map(trial => trial.selection)).size == settings.trials
+
+  earned = score_of(piece.performance.log, piece.performance.bowls, given.wish, 10)
+  expect piece.trials.all(trial => trial.score.total <= earned.total)
+  expect piece.performance.bowls.all(chosen => given.bowls.has(chosen))
+  expect Set.of(piece.performance.bowls.map(chosen => chosen.name)).size
+    == piece.performance.bowls.size
+}
+
+test "four bowls have only eleven selections to try" {
+  piece = compose(plan.parse(small_plan), Settings { seconds: 20, trials: 50, seed: 1 })
+  expect piece.trials.size == 11
+}
+
+test "the search comes near to the wish, whether it's sparse or busy" {
+  var given = plan_with(chromatic_bowls())
+  given.wish.chimes_per_minute = each(12, 90)
+  piece = compose(given, Settings { seconds: 30, trials: 24, seed: 1 })
+  score = piece.performance.score
+  expect score.density >= 800_000 and score.harmony >= 700_000
+}
+
+test "the earliest trial wins a tie" {
+  trials = [1, 5, 5, 2].map(total => Trial {
+    selection: Selection { is_chosen: [] },
+    score: Score { chimes: 1, density: total, harmony: 0, total },
+  })
+
+  expect best_of(trials) == 1
+}
+
+test "there's no piece without two bowls, or without a current" {
+  settings = Settings { seconds: 5, trials: 3, seed: 1 }
+  expect compose(plan_with([bowl("A4")]), settings) fails :no_room
+  still = Plan { ..plan.parse(small_plan), pool: Pool { diameter_m: 1.0, pumps: [] } }
+  expect compose(still, settings) fails :silence
+}
