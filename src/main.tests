@@ -1,5 +1,5 @@
 // These tests run the real main on a simulated machine.
-import server/scenarios { CommandResult, run_command }
+import server/scenarios { CommandResult, run_command, write_file }
 import ./samples { small_plan }
 
 fn with_tool(scene: fn()) {
@@ -11,9 +11,21 @@ fn with_tool(scene: fn()) {
   )
 }
 
-test "the bowls are listed" with scenarios {
+test "the trials and the choice are printed" with scenarios {
   with_tool(() => {
-    expect run_command("plan.json").stdout == "rice E5\nsoup C5\nsalad G4\ntea A#5\n"
+    result = run_command("plan.json --seconds 20 --trials 3")
+    expect result.exit_code == 0 and result.stderr == ""
+    expect result.stdout.lines()[1..5].map(line => line.first_bytes(5).trim())
+      == ["1", "2", "3", ""]
+    expect result.stdout.contains(" of your 4 bowls:")
+  })
+}
+
+test "a pool where nothing chimes is reported" with scenarios {
+  with_tool(() => {
+    write_file("still.json", small_plan.replace("30", "0"))
+    expect run_command("still.json --seconds 2")
+      == CommandResult { exit_code: 1, stderr: "bowls: {search.NoPiece.silence.message}\n" }
   })
 }
 

@@ -3,4 +3,4 @@
 set -eu
 
 "$PROGRAM" "$(dirname "$0")/../examples/courtyard.json" > report
-grep -q 'celadon 1' report
+grep -q 'of your 32 bowls' report

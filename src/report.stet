@@ -1,0 +1,79 @@
+// Words the results for the artist.
+import unicode
+import ./harmony { Interval }
+import ./plan { Plan }
+import ./score { Share }
+import ./search { Performance, Piece }
+import ./timing { Seconds }
+
+pub fn summary(plan: Plan, piece: Piece, seconds: Seconds) -> Text {
+  best = piece.performance
+  chimes = rate(best.score.chimes, seconds)
+  """
+    {trial_table(piece, seconds)}
+    Trial {piece.best + 1} is the best, with a score of {percent(best.score.total)} out of 100.
+    It chimes {chimes} times a minute, and you asked for {plan.wish.chimes_per_minute}.
+
+    Float these {best.bowls.size} of your {plan.bowls.size} bowls:
+    {bowl_table(best)}
+    The intervals that met:
+    {interval_table(plan, best)}
+    """.trim_end()
+}
+
+fn percent(share: Share) -> Text { (100.0 * F64(share) / F64(score.whole)).to_fixed(1) }
+
+fn rate(chimes: Size, seconds: Seconds) -> Text { (F64(chimes) * 60.0 / F64(seconds)).to_fixed(1) }
+
+fn trial_table(piece: Piece, seconds: Seconds) -> Text {
+  var rows: List<List<Text>> = [["trial", "bowls", "chimes/min", "density", "harmony", "score"]]
+  for at, trial in piece.trials {
+    rows.push([
+      "{at + 1}",
+      "{trial.selection.size()}",
+      rate(trial.score.chimes, seconds),
+      percent(trial.score.density),
+      percent(trial.score.harmony),
+      percent(trial.score.total),
+    ])
+    if at == piece.best { rows[at + 1].push("best") }
+  }
+
+  unicode.format_table(rows, [:right, :right, :right, :right, :right, :right])
+}
+
+fn bowl_table(best: Performance) -> Text {
+  var rows = List<List<Text>>()
+  for at, bowl in best.bowls {
+    chimes = best.log.count(contact => contact.pair.first == at or contact.pair.second == at)
+    rows.push([
+      "",
+      bowl.name,
+      "{bowl.diameter_cm} cm",
+      "{bowl.pitch}",
+      chimes.with_noun("chime", "chimes"),
+    ])
+  }
+
+  unicode.format_table(rows, [:left, :left, :right, :left, :right])
+}
+
+fn interval_table(plan: Plan, best: Performance) -> Text {
+  met = best.log.map(contact => {
+    harmony.nearest_interval(
+      best.bowls[contact.pair.first].pitch,
+      best.bowls[contact.pair.second].pitch,
+    ).0
+  })
+
+  var rows = List<List<Text>>()
+  for interval in Interval.all {
+    count = met.count(each => each == interval)
+    if count == 0 { continue }
+    var row: List<Text> = ["", interval.name, "{count}"]
+    if not plan.wish.intervals.has(interval) { row.push("not wanted") }
+    rows.push(row)
+  }
+
+  unicode.format_table(rows, [:left, :left, :right])
+}
