@@ -1,4 +1,5 @@
 // Plans and bowls that several modules' tests share.
+import math { tau }
 import ./contacts { Contact, Pair }
 import ./pitch { Pitch }
 import ./plan { Bowl, BowlCentimeters, Plan }
@@ -38,4 +39,17 @@ pub fn plan_with(bowls: [Bowl]) -> Plan { Plan { ..plan.parse(small_plan), bowls
 // Two octaves of semitones, which cover a third of the small plan's pool.
 pub fn chromatic_bowls() -> List<Bowl> {
   List.filled_by(24, i => bowl("{Pitch { cents: 6000 + 100 * i }}", 12.0))
+}
+
+// Measures how strong one frequency is in a stretch of sound. A steady sine gives its amplitude.
+pub fn strength(sound: [F64], hertz: F64) -> F64 {
+  var along = 0.0, across = 0.0
+  for at, value in sound {
+    window = 1.0 - (tau * F64(at) / F64(sound.size)).cos()
+    angle = tau * hertz * F64(at) / 48_000.0
+    along += value * window * angle.cos()
+    across += value * window * angle.sin()
+  }
+
+  2.0 * along.hypot(across) / F64(sound.size)
 }
