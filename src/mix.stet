@@ -1,0 +1,97 @@
+// Turns a log of collisions into stereo sound.
+import math { pi }
+import ./contacts { Contact }
+import ./plan { Bowl }
+import ./timing { Seconds, sample_rate }
+import ./voice { Voice }
+
+pub data Frame { left: F64, right: F64 }
+
+// One bowl's part in a collision.
+data Strike { bowl: Size, sample: Int, speed_um_s: Int, x_mm: Int }
+
+// `length` is in samples. It takes in the whole drift, and the last rings' fading after that.
+pub type Mix {
+  voices: List<Voice>,
+  strikes: List<Strike>,
+  pool_radius: F64,
+  longest_ring: Int,
+  pub readonly length: Int,
+}
+
+// Whether each collision strikes its own two bowls, both on its sample, and nothing else is struck.
+spec fn strikes_match(strikes: [Strike], log: [Contact]) -> Bool {
+  strikes.size == 2 * log.size and every at, contact in log {
+    strikes[2 * at].bowl == contact.pair.first
+      and strikes[2 * at + 1].bowl == contact.pair.second
+      and strikes[2 * at].sample == contact.sample
+      and strikes[2 * at + 1].sample == contact.sample
+  }
+}
+
+fn strikes_of(log: [Contact]) -> List<Strike> {
+  claim strikes_match(result, log)
+
+  var strikes = List<Strike>()
+  for contact in log {
+    Contact { sample, pair, speed_um_s, x_mm, .. } = contact
+    strikes.push(Strike { bowl: pair.first, sample, speed_um_s, x_mm })
+    strikes.push(Strike { bowl: pair.second, sample, speed_um_s, x_mm })
+  }
+
+  strikes
+}
+
+pub fn Mix.new(bowls: [Bowl], log: [Contact], pool_radius: F64, seconds: Seconds) -> Mix {
+  require every at in 1..log.size { log[at - 1].sample <= log[at].sample }
+
+  claim strikes_match(result.strikes, log)
+
+  // The recording doesn't end before any ring does.
+  claim every strike in result.strikes {
+    strike.sample + result.voices[strike.bowl].length() <= result.length
+  }
+
+  voices = bowls.map(bowl => Voice.of(bowl))
+  strikes = strikes_of(log)
+  var length = seconds * sample_rate, longest_ring = 0
+  for strike in strikes {
+    ring = voices[strike.bowl].length()
+    length = max(length, strike.sample + ring)
+    longest_ring = max(longest_ring, ring)
+  }
+
+  Mix { voices, strikes, pool_radius, longest_ring, length }
+}
+
+// Renders the samples from `start` up to `end`. Stretches don't depend on each other.
+pub fn Mix.render(self, start: Int, end: Int) -> List<Frame> {
+  var frames = List.filled(end - start, Frame { left: 0.0, right: 0.0 }), ring = List<F64>()
+  first = @strikes.partition_point(strike => strike.sample + @longest_ring <= start)
+  for strike in @strikes[first..] {
+    if strike.sample >= end { break }
+    voice = @voices[strike.bowl]
+    from = max(start, strike.sample)
+    to = min(end, strike.sample + voice.length())
+    if from >= to { continue }
+
+    ring.clear()
+    ring.grow_by(to - from, 0.0)
+    voice.ring(F64(strike.speed_um_s) / 1e6, from - strike.sample, edit ring)
+
+    gain = pan(F64(strike.x_mm) / 1e3 / @pool_radius)
+    for at, edit frame in frames[from - start..to - start] {
+      frame.left += gain.left * ring[at]
+      frame.right += gain.right * ring[at]
+    }
+  }
+
+  frames
+}
+
+// Places a sound, from -1 at the pool's left edge to 1 at its right, with the same power anywhere.
+// Even at an edge, a little reaches the far ear.
+fn pan(side: F64) -> Frame {
+  angle = (1.0 + 0.85 * side) * pi / 4.0
+  Frame { left: angle.cos(), right: angle.sin() }
+}
