@@ -53,3 +53,10 @@ pub fn strength(sound: [F64], hertz: F64) -> F64 {
 
   2.0 * along.hypot(across) / F64(sound.size)
 }
+
+// Reads the left channel of a WAV file if `channel` is 0, and the right if it's 1.
+pub fn channel_of(wav: [u8], channel: Int) -> List<F64> {
+  List.filled_by((wav.size - 44) / 4, frame => {
+    F64(i16.wrap(wav.le16(44 + 4 * frame + 2 * channel) else panic("that's inside the file")))
+  })
+}
