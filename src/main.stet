@@ -1,20 +1,36 @@
 import cli
 import io
 import system
-import ./plan
+import ./output
+import ./plan { BadPlan }
 import ./report
-import ./search { Settings, TrialCount }
+import ./search { NoPiece, Settings, TrialCount }
 import ./timing { Seconds }
 
-// Chooses which bowls to float in a pool, by simulating how they drift and chime.
+// Chooses which bowls to float in a pool, and renders how they chime.
 data Options {
   plan: cli.File,           // a JSON file with the pool, the bowls and your wish
+  out: cli.File,            // the folder for the sound and the log
   seconds: Seconds = 120,   // how long the bowls drift in each trial
   trials: TrialCount = 96,  // how many selections to try, at most
   seed: Int = 1,            // another seed gives other eddies and other selections
 }
 
-Options is cli.Cli { plan as "PLAN" }
+Options is cli.Cli { plan as "PLAN", out as "-o --out FOLDER" }
+
+fn run(plan_file: Path, folder: Path, settings: Settings) {
+  given = plan.parse(io.read_text(plan_file))
+
+  // The trials can take a while, so find out first whether there's anywhere to save the result.
+  io.make_folders(folder)
+  if output.would_replace(folder, plan_file) {
+    fail BadPlan { message: "the output would replace this file" }
+  }
+
+  piece = search.compose(given, settings)
+  output.save(folder, given, piece.performance, settings.seconds)
+  Console.print(report.summary(given, piece, settings.seconds))
+}
 
 fn report_error(exit_code: u8, message: Str) -> u8 {
   io.report(exit_code, "bowls: {system.unquoted_line(message)}")
@@ -22,11 +38,14 @@ fn report_error(exit_code: u8, message: Str) -> u8 {
 
 fn main() -> u8 {
   options = cli.read<Options>("bowls") catch e { return cli.report(e) }
-  text = io.read_text(options.plan.path()) catch e { return report_error(2, e.unquoted()) }
-  given = plan.parse(text) catch e { return report_error(2, "{options.plan}: {e.message}") }
-
   settings = Settings { seconds: options.seconds, trials: options.trials, seed: options.seed }
-  piece = search.compose(given, settings) catch e { return report_error(1, e.message) }
-  Console.print(report.summary(given, piece, settings.seconds))
+  run(options.plan.path(), options.out.path(), settings) catch failure {
+    return match failure {
+      NoPiece(reason) => report_error(1, reason.message)
+      BadPlan(e) => report_error(2, "{options.plan}: {e.message}")
+      io.Error(e) => report_error(2, e.unquoted())
+    }
+  }
+
   0
 }

@@ -1,6 +1,9 @@
 // These tests run the real main on a simulated machine.
-import server/scenarios { CommandResult, run_command, write_file }
-import ./samples { small_plan }
+import csv
+import server/scenarios {
+  CommandResult, check_concurrent, read_file, read_file_bytes, run_command, write_file,
+}
+import ./samples { channel_of, small_plan, strength }
 
 fn with_tool(scene: fn()) {
   scenarios.run(
@@ -13,7 +16,7 @@ fn with_tool(scene: fn()) {
 
 test "the trials and the choice are printed" with scenarios {
   with_tool(() => {
-    result = run_command("plan.json --seconds 20 --trials 3")
+    result = run_command("plan.json -o out --seconds 20 --trials 3")
     expect result.exit_code == 0 and result.stderr == ""
     expect result.stdout.lines()[1..5].map(line => line.first_bytes(5).trim())
       == ["1", "2", "3", ""]
@@ -24,16 +27,95 @@ test "the trials and the choice are printed" with scenarios {
 test "a pool where nothing chimes is reported" with scenarios {
   with_tool(() => {
     write_file("still.json", small_plan.replace("30", "0"))
-    expect run_command("still.json --seconds 2")
+    expect run_command("still.json -o out --seconds 2")
       == CommandResult { exit_code: 1, stderr: "bowls: {search.NoPiece.silence.message}\n" }
   })
 }
 
 test "a plan that's missing or wrong is refused" with scenarios {
   with_tool(() => {
-    expect run_command("lost.json")
+    expect run_command("lost.json -o out")
       == CommandResult { exit_code: 2, stderr: "bowls: lost.json: no such file or folder\n" }
-    expect run_command("empty.json")
+    expect run_command("empty.json -o out")
       == CommandResult { exit_code: 2, stderr: "bowls: empty.json: line 1: pool: is needed\n" }
+  })
+}
+
+// Returns the saved sound and log.
+fn saved(folder: Str) -> (List<u8>?, Text?) {
+  (read_file_bytes("{folder}/chimes.wav"), read_file("{folder}/contacts.csv"))
+}
+
+test "the saved sound has the logged chimes, and nothing else" with scenarios {
+  with_tool(() => {
+    expect run_command("plan.json -o out --seconds 30 --trials 4").exit_code == 0
+    (some(wav), some(log)) = saved("out") else panic("both were saved")
+    sound = channel_of(wav, 0)
+    rows = csv.rows(log, ',')[1..]
+    starts = rows.map(row => row[0].to_int() else panic("a sample is a number"))
+
+    // No bowl in this plan rings for longer than 0.64 s.
+    for at, value in sound {
+      if value != 0.0 { expect starts.any(start => start <= at < start + 30_720) }
+    }
+
+    var heard_alone = 0
+    for at, start in starts {
+      if starts.count(other => start - 30_720 < other < start + 2400) > 1 { continue }
+      heard_alone += 1
+      expect sound[start] != 0.0
+      for bowl in plan.parse(small_plan).bowls {
+        is_heard = strength(sound[start..start + 2400], bowl.pitch.hertz()) > 100.0
+        expect is_heard == (bowl.name == rows[at][2] or bowl.name == rows[at][4])
+      }
+    }
+
+    expect heard_alone >= 3
+  })
+}
+
+test "the same options give the same piece, and another seed gives another" with scenarios {
+  with_tool(() => {
+    options = "plan.json --seconds 10 --trials 2"
+    expect run_command("{options} -o a") == run_command("{options} -o b")
+    expect run_command("{options} -o c --seed 2").exit_code == 0
+    expect saved("a") == saved("b") and saved("a").1 != saved("c").1
+  })
+}
+
+test "the output doesn't replace the plan" with scenarios {
+  with_tool(() => {
+    write_file("contacts.csv", small_plan)
+    expect run_command("contacts.csv -o .") == CommandResult {
+      exit_code: 2,
+      stderr: "bowls: contacts.csv: the output would replace this file\n",
+    }
+
+    expect read_file("contacts.csv") == small_plan
+  })
+}
+
+fn short_run(seed: Int) -> Text { "plan.json -o out --seconds 5 --trials 1 --seed {seed}" }
+
+test "two runs into one folder leave the files of one of them" with scenarios {
+  with_tool(() => check_concurrent(short_run(1), short_run(2)))
+}
+
+test "a run that can't save leaves no log beside the wrong sound" with scenarios {
+  with_tool(() => {
+    expect run_command(short_run(2)).exit_code == 0
+    newer = saved("out")
+    expect run_command(short_run(1)).exit_code == 0
+    older = saved("out")
+
+    scenarios.set_disk_fault(:error_after(each(0..20)), optional: true)
+    exit_code = run_command(short_run(2)).exit_code
+    scenarios.set_disk_fault(:ok)
+    left = saved("out")
+    expect if exit_code == 0 {
+      left == newer
+    } else {
+      exit_code == 2 and (left.1 is none or left == older or left == newer)
+    }
   })
 }

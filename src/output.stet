@@ -1,0 +1,27 @@
+// Saves a piece in the folder that the artist named.
+import io
+import ./contact_log
+import ./mix { Mix }
+import ./plan { Plan }
+import ./search { Performance }
+import ./timing { Seconds }
+import ./wav
+
+const sound_name = "chimes.wav"
+const log_name = "contacts.csv"
+
+pub fn would_replace(folder: Path, file: Path) -> Bool {
+  [sound_name, log_name].any(name => io.is_same_file(file, "{folder}/{name}"))
+}
+
+pub fn save(folder: Path, plan: Plan, performance: Performance, seconds: Seconds) {
+  Performance { bowls, log, .. } = performance
+  mix = Mix.new(bowls, log, plan.pool.radius(), seconds)
+
+  // The old log goes first and the new one comes last. So however a run ends, and whatever runs
+  // beside it, a log is never left with another piece's sound.
+  _lock = io.lock("{folder}/")
+  io.remove("{folder}/{log_name}")
+  io.save_with("{folder}/{sound_name}", add => wav.write(mix, add))
+  io.save_with("{folder}/{log_name}", add => contact_log.write(bowls, log, add))
+}
