@@ -10,7 +10,7 @@ import ./timing { Seconds }
 // Chooses which bowls to float in a pool, and renders how they chime.
 data Options {
   plan: cli.File,           // a JSON file with the pool, the bowls and your wish
-  out: cli.File,            // the folder for the sound and the log
+  out: cli.File,            // the folder for the sound, the log and the picture
   seconds: Seconds = 120,   // how long the bowls drift in each trial
   trials: TrialCount = 96,  // how many selections to try, at most
   seed: Int = 1,            // another seed gives other eddies and other selections

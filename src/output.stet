@@ -2,16 +2,18 @@
 import io
 import ./contact_log
 import ./mix { Mix }
+import ./picture
 import ./plan { Plan }
 import ./search { Performance }
 import ./timing { Seconds }
 import ./wav
 
 const sound_name = "chimes.wav"
+const picture_name = "pool.svg"
 const log_name = "contacts.csv"
 
 pub fn would_replace(folder: Path, file: Path) -> Bool {
-  [sound_name, log_name].any(name => io.is_same_file(file, "{folder}/{name}"))
+  [sound_name, picture_name, log_name].any(name => io.is_same_file(file, "{folder}/{name}"))
 }
 
 pub fn save(folder: Path, plan: Plan, performance: Performance, seconds: Seconds) {
@@ -23,5 +25,6 @@ pub fn save(folder: Path, plan: Plan, performance: Performance, seconds: Seconds
   _lock = io.lock("{folder}/")
   io.remove("{folder}/{log_name}")
   io.save_with("{folder}/{sound_name}", add => wav.write(mix, add))
+  io.save("{folder}/{picture_name}", picture.draw(plan, performance, seconds).text())
   io.save_with("{folder}/{log_name}", add => contact_log.write(bowls, log, add))
 }
