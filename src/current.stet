@@ -76,6 +76,12 @@ pub fn Current.typical_speed(self) -> F64 {
   (total / F64(points.size)).sqrt()
 }
 
+// The fastest water among points that are much closer together than a jet is wide.
+pub fn Current.top_speed(self) -> F64 {
+  evenly_spread(2000).map(point => @velocity_at(point * @radius).length()).max()
+    else panic("there are points")
+}
+
 // Covers a circle of radius 1 evenly, in the way of a sunflower's seeds.
 pub fn evenly_spread(count: Size) -> List<Vector> {
   golden_angle = 137.508

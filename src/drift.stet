@@ -11,6 +11,10 @@ const steps_per_second = 100
 const step_samples = sample_rate / steps_per_second
 const step_seconds = 1.0 / F64(steps_per_second)
 
+// In meters a second. Faster water would carry the smallest bowl further than its radius in a step,
+// and bowls could pass through each other.
+pub const fastest_current = 2.0
+
 // The bowls drift this long before the recording starts, so that it doesn't catch them settling.
 const settling_seconds = 10
 

@@ -2,7 +2,7 @@
 import parallel
 import ./contacts { Contact }
 import ./current { Current }
-import ./drift { simulate_drift }
+import ./drift { fastest_current, simulate_drift }
 import ./plan { Bowl, Plan, has_distinct_names }
 import ./proposals { Proposer }
 import ./score { Score, score_of }
@@ -27,6 +27,7 @@ pub data Piece { trials: List<Trial>, best: Size, performance: Performance }
 
 pub table NoPiece | message: Str {
   no_room         | "it takes two bowls that together cover no more than half of the pool"
+  torrent         | "together the pumps drive the water at over 200 cm/s, which is too fast to simulate"
   silence         | "no bowls chimed in any trial, so try stronger pumps, a smaller pool or more --seconds"
 }
 
@@ -48,6 +49,8 @@ pub fn compose(plan: Plan, settings: Settings) -> Piece {
   }
 
   current = Current.new(plan.pool)
+  if current.top_speed() > fastest_current { fail NoPiece.torrent }
+
   trials = run_trials(plan, current, settings)
   best = best_of(trials) else fail NoPiece.no_room
   if trials[best].score.chimes == 0 { fail NoPiece.silence }

@@ -1,4 +1,4 @@
-import ./plan { Pool }
+import ./plan { Pool, Pump }
 import ./samples { bowl, chromatic_bowls, plan_with, small_plan }
 
 test "the piece is the best of the trials, and has only her bowls, once each" {
@@ -42,4 +42,14 @@ test "there's no piece without two bowls, or without a current" {
   expect compose(plan_with([bowl("A4")]), settings) fails :no_room
   still = Plan { ..plan.parse(small_plan), pool: Pool { diameter_m: 1.0, pumps: [] } }
   expect compose(still, settings) fails :silence
+}
+
+test "pumps that add up to a torrent are refused, but one at full speed isn't" {
+  settings = Settings { seconds: 5, trials: 1, seed: 1 }
+  pump = Pump { x_m: 0.0, y_m: -0.35, heading_degrees: 0.0, speed_cm_s: 100.0 }
+  var given = plan.parse(small_plan)
+  given.pool.pumps = [pump]
+  expect compose(given, settings).trials.size == 1
+  given.pool.pumps = List.filled(40, pump)
+  expect compose(given, settings) fails :torrent
 }
