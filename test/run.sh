@@ -1,6 +1,53 @@
 #!/bin/sh
-# Runs the built program, $PROGRAM, on the example plan. It starts in an empty folder.
+# Runs the built program, $PROGRAM, on the example plan and on a large one. It starts in an empty
+# folder.
 set -eu
 
-"$PROGRAM" "$(dirname "$0")/../examples/courtyard.json" --out piece > report
-grep -q 'of your 32 bowls' report
+example="$(dirname "$0")/../examples/courtyard.json"
+
+fail() {
+  echo "$1"
+  exit 1
+}
+
+# Checks the piece in a folder against the report that was printed for it.
+check_piece() {
+  awk '
+    $1 ~ /^[0-9]+$/ && $6 > top { top = $6 }
+    $7 == "best" { best = $6 }
+    END { exit !(best == top && best > 50) }
+  ' "$1.txt" || fail "$1: the chosen trial isn't the best, or is poor"
+
+  rows=$(($(wc -l < "$1/contacts.csv") - 1))
+  rung=$(awk '/ chimes?$/ { gsub(",", ""); total += $(NF - 1) } END { print total }' "$1.txt")
+  [ "$rung" = $((2 * rows)) ] || fail "$1: the chosen bowls ring $rung times in $rows contacts"
+
+  first=$(awk -F, 'NR == 2 { print $1 }' "$1/contacts.csv")
+  heard=$(od -An -v -td2 -w4 -j44 "$1/chimes.wav" | awk '$1 != 0 || $2 != 0 { print NR - 1; exit }')
+  [ "$heard" = "$first" ] || fail "$1: the first contact is at $first, but sound starts at $heard"
+
+  declared=$(od -An -tu4 -j40 -N4 "$1/chimes.wav")
+  [ $((declared + 44)) = $(($(wc -c < "$1/chimes.wav"))) ] || fail "$1: the WAV's size is wrong"
+}
+
+"$PROGRAM" "$example" --out piece > piece.txt
+check_piece piece
+
+# The trials and the sound are worked out on several cores, and still come out the same.
+"$PROGRAM" "$example" --out again > again.txt
+diff piece.txt again.txt
+diff -r piece again
+
+# A museum's pool, with 400 bowls to choose from.
+awk 'BEGIN {
+  print "{\"pool\": {\"diameter_m\": 10, \"pumps\": ["
+  print "{\"x_m\": 0, \"y_m\": -4, \"heading_degrees\": 10, \"speed_cm_s\": 30}]},"
+  print "\"wish\": {\"chimes_per_minute\": 200}, \"bowls\": ["
+  for (i = 0; i < 400; i++) {
+    printf "%s{\"name\": \"b%d\", \"diameter_cm\": %d, \"pitch\": \"%d Hz\"}\n",
+      i ? "," : "", i, 10 + i % 21, 250 + 3 * i
+  }
+  print "]}"
+}' > museum.json
+"$PROGRAM" museum.json --out museum --trials 24 > museum.txt
+check_piece museum
