@@ -46,6 +46,7 @@ pub fn Mix.new(bowls: [Bowl], log: [Contact], pool_radius: F64, seconds: Seconds
   require every at in 1..log.size { log[at - 1].sample <= log[at].sample }
 
   claim strikes_match(result.strikes, log)
+  claim identical(result.voices, bowls.map(bowl => Voice.of(bowl)))
 
   // The recording doesn't end before any ring does.
   claim every strike in result.strikes {
