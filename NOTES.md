@@ -16,3 +16,24 @@
 4. No trial that was run scored better than the one that I'm given.
 5. A bowl's ring dies away by itself, overtones first, and the recording neither clips nor cuts it off.
 6. The same plan and options always give me the same piece.
+
+## Other rules that a user would notice
+- Two bowls have parted once there's 1 cm of water between them. Until then they don't chime against
+  each other, even if their first touch was too soft to hear, or a third bowl knocks them together.
+- A touch at under 4 mm/s is too soft to hear.
+- The bowls drift for 10 s before the recording starts. Every trial uses the same seed.
+- A selection has at least two bowls, and covers at most half of the pool. A bowl that's too large
+  for that is never chosen.
+- No selection is tried twice, so a few bowls give fewer trials than were asked for. The earliest
+  trial wins a tie.
+- An interval wider than an octave counts as what's left after whole octaves. It's in tune within
+  20 cents, and counts for less from there, down to nothing at 50. The log, the picture and the list
+  of intervals just go by the nearest one.
+- Unisons aren't wanted unless the wish names them, or the best set would be all one note.
+- If no trial chimes, nothing is saved.
+- The loudest sample is always 1 dB under full scale, so levels can't be compared between pieces.
+- A run replaces the three files in its folder. If it fails while saving, the log may be missing,
+  but it's never left beside another piece's sound.
+- A pool is 0.3 to 100 m wide, a bowl 4 to 100 cm, a pitch C0 to B9, a ring 0.1 to 60 s, a jet 0 to
+  100 cm/s, and a wish 1 to 100,000 chimes a minute. Pumps that together drive the water at over
+  200 cm/s are refused, and so is a field that the plan doesn't know.
