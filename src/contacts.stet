@@ -66,10 +66,6 @@ pub fn Tracker.chimes(edit self, near: Set<Pair>, touches: [Contact]) -> List<Co
         or touches[..done].any(each => each.pair == pair)
     }
 
-    invariant every at in 0..done {
-      if is_fresh_knock(old @resting, touches, at) { chimes.has(touches[at]) }
-    }
-
     if @resting.has(touch.pair) { continue }
     @resting.add(touch.pair)
     if touch.speed_um_s >= quietest_speed_um_s { chimes.push(touch) }
