@@ -42,6 +42,20 @@ pub fn compose(plan: Plan, settings: Settings) -> Piece {
     every trial in result.trials { trial.score.total <= result.performance.score.total }
   }
 
+  // It's a drift of the best trial's bowls in her pool, and has the score that its log earns.
+  claim if succeeds {
+    identical(result.performance.bowls, result.trials[result.best].selection.bowls(plan.bowls))
+  }
+
+  claim if succeeds {
+    Performance { bowls, log, score } = result.performance
+    log == simulate_drift(Current.new(plan.pool), bowls, settings.seconds, settings.seed)
+      and score == score_of(log, bowls, plan.wish, settings.seconds)
+  }
+
+  // A piece is never silent.
+  claim if succeeds { not result.performance.log.is_empty() }
+
   // Its bowls are hers, and none is used twice.
   claim if succeeds { are_among(result.performance.bowls, plan.bowls) }
   claim if succeeds and has_distinct_names(plan.bowls) {
