@@ -42,6 +42,14 @@ pub fn compose(plan: Plan, settings: Settings) -> Piece {
     every trial in result.trials { trial.score.total <= result.performance.score.total }
   }
 
+  // Every trial that was run is among those, and the only other drift is the best one's replay.
+  claim if succeeds {
+    every run_round(_, _, _, _) returned tried { are_kept(tried, result.trials) }
+  }
+
+  claim never uses simulate_drift except [run_round, replay]
+  claim replay.calls.size <= 1
+
   // It's a drift of the best trial's bowls in her pool, and has the score that its log earns.
   claim if succeeds {
     identical(result.performance.bowls, result.trials[result.best].selection.bowls(plan.bowls))
@@ -68,10 +76,16 @@ pub fn compose(plan: Plan, settings: Settings) -> Piece {
   trials = run_trials(plan, current, settings)
   best = best_of(trials) else fail NoPiece.no_room
   if trials[best].score.chimes == 0 { fail NoPiece.silence }
+  Piece { trials, best, performance: replay(plan, current, settings, trials[best]) }
+}
 
-  // Keeping every trial's log could take gigabytes, and drifting again gives the same one.
-  performance = perform(plan, current, settings, trials[best].selection)
-  Piece { trials, best, performance }
+spec fn are_kept(tried: [Trial], kept: [Trial]) -> Bool {
+  every trial in tried { kept.has(trial) }
+}
+
+// Keeping every trial's log could take gigabytes, and drifting again gives the same one.
+fn replay(plan: Plan, current: Current, settings: Settings, trial: Trial) -> Performance {
+  perform(plan, current, settings, trial.selection)
 }
 
 // The earliest trial wins a tie.
@@ -92,20 +106,33 @@ fn run_trials(plan: Plan, current: Current, settings: Settings) -> List<Trial> {
     trial.score == perform(plan, current, settings, trial.selection).score
   }
 
+  claim every run_round(_, _, _, _) returned tried { are_kept(tried, result) }
+
   var proposer = Proposer.new(plan, settings.seed) else return []
   var trials = List<Trial>()
   wanted_chimes = F64(plan.wish.chimes_per_minute * settings.seconds) / 60.0
   while trials.size < settings.trials {
     count = min(round_size, settings.trials - trials.size)
     round = next_round(edit proposer, trials, count, wanted_chimes)
-    trials.append(parallel.map(round, selection => {
-      Trial { selection, score: perform(plan, current, settings, selection).score }
-    }))
-
+    trials.append(run_round(plan, current, settings, round))
     if round.size < count { break }
   }
 
   trials
+}
+
+// A proof can't count the calls in a parallel loop, so the claims count this function's instead.
+// Keep it to that one loop.
+fn run_round(plan: Plan, current: Current, settings: Settings, round: [Selection]) -> List<Trial> {
+  // Each selection gives a trial, with the score of its own drift.
+  claim result.size == round.size and every at, selection in round {
+    result[at].selection == selection
+      and result[at].score == perform(plan, current, settings, selection).score
+  }
+
+  parallel.map(round, selection => {
+    Trial { selection, score: perform(plan, current, settings, selection).score }
+  })
 }
 
 // The first round tries sizes from small to large. Each later one varies the best trials so far.
