@@ -9,8 +9,26 @@ pub const whole = 1_000_000
 pub type Share = Int where 0 <= it <= whole
 
 pub data Score { chimes: Size, density: Share, harmony: Share, total: Share }
+  where (total == 0) == (chimes == 0)
+
+// Whether `share` is `part` over `all`, rounded up to a whole number.
+spec fn is_rounded_up(share: Int, part: Int, all: Int) -> Bool {
+  (share - 1) * all < part <= share * all
+}
 
 pub fn score_of(log: [Contact], bowls: [Bowl], wish: Wish, seconds: Seconds) -> Score {
+  claim result.chimes == log.size
+
+  // Density is the rate that was heard over the wanted one, or the inverse if that's smaller.
+  claim if 60 * log.size <= wish.chimes_per_minute * seconds {
+    is_rounded_up(result.density, whole * 60 * log.size, wish.chimes_per_minute * seconds)
+  } else {
+    is_rounded_up(result.density, whole * wish.chimes_per_minute * seconds, 60 * log.size)
+  }
+
+  // The total is density × (¼ + ¾ × harmony).
+  claim is_rounded_up(result.total, result.density * (whole + 3 * result.harmony), 4 * whole)
+
   // Silence never beats a trial that chimes, however few of its intervals are wanted.
   claim (result.total == 0) == log.is_empty()
 

@@ -61,8 +61,13 @@ pub fn compose(plan: Plan, settings: Settings) -> Piece {
       and score == score_of(log, bowls, plan.wish, settings.seconds)
   }
 
-  // A piece is never silent.
+  // A piece is never silent, and there's always one if any trial chimed.
   claim if succeeds { not result.performance.log.is_empty() }
+  claim if fails {
+    every run_round(_, _, _, _) returned tried {
+      every trial in tried { trial.score.chimes == 0 }
+    }
+  }
 
   // Its bowls are hers, and none is used twice.
   claim if succeeds { are_among(result.performance.bowls, plan.bowls) }
