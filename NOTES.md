@@ -20,6 +20,7 @@
 ## Other rules that a user would notice
 - Two bowls have parted once there's 1 cm of water between them. Until then they don't chime against
   each other, even if their first touch was too soft to hear, or a third bowl knocks them together.
+  The gap is measured 100 times a second, once the wall and the other bowls have pushed back.
 - A touch at under 4 mm/s is too soft to hear.
 - The bowls drift for 10 s before the recording starts. Every trial uses the same seed.
 - A selection has at least two bowls, and covers at most half of the pool. A bowl that's too large

@@ -27,24 +27,17 @@ spec fn is_fresh_knock(resting: Set<Pair>, touches: [Contact], at: Int) -> Bool 
     and every earlier in 0..at { touches[earlier].pair != touches[at].pair }
 }
 
-// Takes one step of the simulation, and returns the touches in it that chime. `near` has the pairs
-// that are closer than `parting_gap`.
-pub fn Tracker.chimes(edit self, near: Set<Pair>, touches: [Contact]) -> List<Contact> {
-  // A pair is at rest from when it touches until it parts.
+// Takes the touches in one step of the simulation, and returns those that chime.
+pub fn Tracker.chimes(edit self, touches: [Contact]) -> List<Contact> {
+  // A pair is at rest from when it touches, however softly.
   claim every touch in touches { @resting.has(touch.pair) }
-  claim every pair in near {
-    if (old @resting).has(pair) { @resting.has(pair) }
-  }
-
+  claim every pair in old @resting { @resting.has(pair) }
   claim every pair in @resting {
-    ((old @resting).has(pair) and near.has(pair)) or touches.any(touch => touch.pair == pair)
+    (old @resting).has(pair) or touches.any(touch => touch.pair == pair)
   }
 
   // A pair that's at rest doesn't chime, and no pair chimes twice in a step.
-  claim every chime in result {
-    not ((old @resting).has(chime.pair) and near.has(chime.pair))
-  }
-
+  claim every chime in result { not (old @resting).has(chime.pair) }
   claim every j in 0..result.size {
     every i in 0..j { result[i].pair != result[j].pair }
   }
@@ -58,12 +51,10 @@ pub fn Tracker.chimes(edit self, near: Set<Pair>, touches: [Contact]) -> List<Co
     if is_fresh_knock(old @resting, touches, at) { result.has(touch) }
   }
 
-  @resting.retain(pair => near.has(pair))
   var chimes = List<Contact>()
   for done, touch in touches {
     invariant every pair in @resting {
-      ((old @resting).has(pair) and near.has(pair))
-        or touches[..done].any(each => each.pair == pair)
+      (old @resting).has(pair) or touches[..done].any(each => each.pair == pair)
     }
 
     if @resting.has(touch.pair) { continue }
@@ -72,4 +63,12 @@ pub fn Tracker.chimes(edit self, near: Set<Pair>, touches: [Contact]) -> List<Co
   }
 
   chimes
+}
+
+// Lets the pairs that have parted chime again.
+pub fn Tracker.release(edit self, has_parted: fn(Pair) -> Bool) {
+  claim every pair in old @resting { @resting.has(pair) == not has_parted(pair) }
+  claim every pair in @resting { (old @resting).has(pair) }
+
+  @resting.retain(pair => not has_parted(pair))
 }

@@ -6,14 +6,14 @@ fn chiming_steps(steps: [Step]) -> List<Int> {
   pair = Pair { first: 0, second: 1 }
   var tracker = Tracker.new(), chimed = List<Int>()
   for sample, step in steps {
-    near = if step is :parted { Set<Pair>() } else { Set.of([pair]) }
     speed_um_s = if step is :hard_touch { 4000 } else { 3999 }
     var touches = List<Contact>()
     if step is :soft_touch | :hard_touch {
       touches.push(Contact { sample, pair, speed_um_s, x_mm: 0, y_mm: 0 })
     }
 
-    for chime in tracker.chimes(near, touches) { chimed.push(chime.sample) }
+    for chime in tracker.chimes(touches) { chimed.push(chime.sample) }
+    tracker.release(_ => step is :parted)
   }
 
   chimed

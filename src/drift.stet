@@ -85,6 +85,16 @@ fn launch(radius: F64, current: Current, afloat: [Floater], edit rng: random.Rng
 
 // Runs the step that begins at the sample `start`, and returns its chimes in order of time.
 fn Drift.advance(edit self, start: Int) -> List<Contact> {
+  chimes = @tracker.chimes(@move_bowls(start))
+
+  // Partway through a step, a bowl can be inside the wall or a third bowl, with a gap behind it
+  // that never really opens. So only the places where the step leaves them count.
+  @tracker.release(pair => gap(@floaters[pair.first], @floaters[pair.second]) >= parting_gap)
+  chimes
+}
+
+// Moves the bowls through that step, and returns all of their touches in order of time.
+fn Drift.move_bowls(edit self, start: Int) -> List<Contact> {
   for edit floater in @floaters {
     eddy = Vec2 { x: 2.0 * @rng.float() - 1.0, y: 2.0 * @rng.float() - 1.0 }
     floater.float_on(@current, eddy * @eddy_push)
@@ -100,7 +110,7 @@ fn Drift.advance(edit self, start: Int) -> List<Contact> {
 
   @ease_apart(near)
   touches.sort_by(touch => touch.sample)
-  @tracker.chimes(near, touches)
+  touches
 }
 
 // In a jam, moving a bowl off one neighbor or the wall pushes it into another, so this repeats.

@@ -52,6 +52,16 @@ test "bowls that are pressed together for a minute chime once" {
   expect gap(drift.floaters[0], drift.floaters[1]) < 0.001
 }
 
+test "a bowl that's thrown at the wall hasn't parted from the one that rests on it" {
+  var drift = in_still_water([floater(0.1, 0.2, 0.0, speed: 0.01), floater(0.1, 0.4, 0.0)])
+  expect drift.advance(0).size == 1
+
+  // In one step this would take it 15 mm away, but the wall is there. It bounces straight back.
+  drift.floaters[1].slip.x = 1.5
+  for step in 1..10 { expect drift.advance(step * step_samples).is_empty() }
+  expect drift.floaters[0].velocity.x < -0.1
+}
+
 test "the sweep finds the same pairs as trying them all" (places: List<(u8, u8, u8)>) {
   floaters = places.map(((radius, x, y)) => {
     floater(0.02 + F64(radius) / 2003.0, F64(x) / 251.0, F64(y) / 251.0)
@@ -79,9 +89,8 @@ test "in a crowd, bowls stay in the pool, and chime only when they meet after pa
       chimes += 1
     }
 
-    // This looks after the step, when the wall or a third bowl may have closed the gap a little.
     has_not_parted.retain(
-      pair => gap(drift.floaters[pair.first], drift.floaters[pair.second]) < 0.005
+      pair => gap(drift.floaters[pair.first], drift.floaters[pair.second]) < 0.01
     )
     for at, a in drift.floaters {
       expect a.position.length() + a.radius < 0.500001
