@@ -19,12 +19,20 @@ pub type Tracker { pub readonly resting: Set<Pair> }
 
 pub fn Tracker.new() -> Tracker { Tracker { resting: Set() } }
 
-// Whether the touch at `at` is audible, and is the first of a pair that wasn't at rest.
-spec fn is_fresh_knock(resting: Set<Pair>, touches: [Contact], at: Int) -> Bool {
+// Whether the touch at `at` is audible, and is the first of its pair.
+pub spec fn is_first_audible(touches: [Contact], at: Int) -> Bool {
   0 <= at < touches.size
     and touches[at].speed_um_s >= quietest_speed_um_s
-    and not resting.has(touches[at].pair)
     and every earlier in 0..at { touches[earlier].pair != touches[at].pair }
+}
+
+// Whether each chime is an audible touch, and no two are of the same pair.
+pub spec fn are_audible_touches(chimes: [Contact], touches: [Contact]) -> Bool {
+  every at, chime in chimes {
+    touches.has(chime)
+      and chime.speed_um_s >= quietest_speed_um_s
+      and every earlier in 0..at { chimes[earlier].pair != chime.pair }
+  }
 }
 
 // Takes the touches in one step of the simulation, and returns those that chime.
@@ -36,19 +44,13 @@ pub fn Tracker.chimes(edit self, touches: [Contact]) -> List<Contact> {
     (old @resting).has(pair) or touches.any(touch => touch.pair == pair)
   }
 
-  // A pair that's at rest doesn't chime, and no pair chimes twice in a step.
+  // A pair that's at rest doesn't chime.
   claim every chime in result { not (old @resting).has(chime.pair) }
-  claim every j in 0..result.size {
-    every i in 0..j { result[i].pair != result[j].pair }
-  }
 
-  // Only audible touches chime, and every one that ends a parting does.
-  claim every chime in result {
-    touches.has(chime) and chime.speed_um_s >= quietest_speed_um_s
-  }
-
+  // Only audible touches chime, once for each pair, and every one that ends a parting does.
+  claim are_audible_touches(result, touches)
   claim every at, touch in touches {
-    if is_fresh_knock(old @resting, touches, at) { result.has(touch) }
+    if is_first_audible(touches, at) and not (old @resting).has(touch.pair) { result.has(touch) }
   }
 
   var chimes = List<Contact>()

@@ -2,7 +2,7 @@
 // water under it, plus a slip that comes from knocks and eddies, and that drag wears away.
 import random
 import vectors { Vec2 }
-import ./contacts { Contact, Pair, Tracker, parting_gap }
+import ./contacts { Contact, Pair, Tracker, are_audible_touches, is_first_audible, parting_gap }
 import ./current { Current, Vector, toward_degrees }
 import ./plan { Bowl }
 import ./timing { Seconds, sample_rate }
@@ -16,7 +16,7 @@ const step_seconds = 1.0 / F64(steps_per_second)
 pub const fastest_current = 2.0
 
 // The bowls drift this long before the recording starts, so that it doesn't catch them settling.
-const settling_seconds = 10
+const settling_steps = 10 * steps_per_second
 
 // The share of the closing speed with which a bowl rebounds from another, and from the soft wall.
 const bowl_bounce = 0.6
@@ -32,6 +32,22 @@ const eddy_share = 0.25
 
 data Floater { radius: F64, position: Vector, velocity: Vector, slip: Vector }
 
+// What happened in one step, and where it left the bowls. Only the proofs keep these.
+spec data Step { touches: [Contact], chimes: [Contact], floaters: [Floater] }
+
+spec fn are_apart(floaters: [Floater], pair: Pair) -> Bool {
+  pair.second < floaters.size and gap(floaters[pair.first], floaters[pair.second]) >= 0.01
+}
+
+// Whether the pair touched in a step before `now`, and no step since has left it 1 cm apart.
+spec fn is_at_rest(history: [Step], now: Int, pair: Pair) -> Bool {
+  any touched, step in history {
+    touched < now and step.touches.any(touch => touch.pair == pair) and every at, since in history {
+      if touched <= at < now { not are_apart(since.floaters, pair) }
+    }
+  }
+}
+
 type Drift {
   current: Current,
   floaters: List<Floater>,
@@ -39,7 +55,28 @@ type Drift {
   tracker: Tracker,
   eddy_push: F64,
   rng: random.Rng,
+  history: ProofOnly<List<Step>> = proof_only([]),
 }
+  // Once two bowls have touched, however softly, they don't chime until they've parted.
+  claim every now, step in @history {
+    every chime in step.chimes { not is_at_rest(@history, now, chime.pair) }
+  }
+
+  // Any other touch chimes if it's audible. Nothing else does, and no pair chimes twice in a step.
+  claim every now, step in @history {
+    every at, touch in step.touches {
+      if is_first_audible(step.touches, at) and not is_at_rest(@history, now, touch.pair) {
+        step.chimes.has(touch)
+      }
+    }
+  }
+
+  claim every step in @history { are_audible_touches(step.chimes, step.touches) }
+
+  // The tracker remembers all that those rules need of the history.
+  claim every pair: Pair {
+    @tracker.resting.has(pair) == is_at_rest(@history, @history.size, pair)
+  }
 
 // Returns the collisions in order of time. Their pairs are positions in `bowls`.
 pub fn simulate_drift(
@@ -48,14 +85,29 @@ pub fn simulate_drift(
   seconds: Seconds,
   seed: Int,
 ) -> List<Contact> {
+  // The log has the chimes of one unbroken drift, from when it had settled.
+  claim last Drift.advance(drift, _) returned _
+    and drift.history.size == settling_steps + seconds * steps_per_second
+    and result == drift.history[settling_steps..].flat_map(step => step.chimes)
+
   var drift = Drift.settled(current, bowls, seed), log = List<Contact>()
-  for step in 0..seconds * steps_per_second { log.extend(drift.advance(step * step_samples)) }
+  for step in 0..seconds * steps_per_second {
+    invariant drift.history.size == settling_steps + step
+    invariant log == drift.history[settling_steps..].flat_map(each => each.chimes)
+    invariant step == 0
+      or (last Drift.advance(latest, _) returned _ and identical(latest.history, drift.history))
+
+    log.extend(drift.advance(step * step_samples))
+  }
+
   log
 }
 
 fn Drift.settled(current: Current, bowls: [Bowl], seed: Int) -> Drift {
+  claim result.history.size == settling_steps
+
   var drift = Drift.new(current, bowls, seed)
-  for step in -settling_seconds * steps_per_second..0 { _ = drift.advance(step * step_samples) }
+  for step in -settling_steps..0 { _ = drift.advance(step * step_samples) }
   drift
 }
 
@@ -85,12 +137,36 @@ fn launch(radius: F64, current: Current, afloat: [Floater], edit rng: random.Rng
 
 // Runs the step that begins at the sample `start`, and returns its chimes in order of time.
 fn Drift.advance(edit self, start: Int) -> List<Contact> {
-  chimes = @tracker.chimes(@move_bowls(start))
+  claim any Drift.move_bowls(_, _) returned touches {
+    identical(@history, old @history + [Step { touches, chimes: result, floaters: @floaters }])
+  }
+
+  spec earlier = @history
+  touches = @move_bowls(start)
+  chimes = @tracker.chimes(touches)
 
   // Partway through a step, a bowl can be inside the wall or a third bowl, with a gap behind it
   // that never really opens. So only the places where the step leaves them count.
   @tracker.release(pair => gap(@floaters[pair.first], @floaters[pair.second]) >= parting_gap)
+  @history = proof_only(@history + [Step { touches, chimes, floaters: @floaters }])
+  prove every pair: Pair {
+    is_at_rest(@history, @history.size, pair)
+      == (not are_apart(@floaters, pair)
+        and (is_at_rest(earlier, earlier.size, pair) or touches.any(touch => touch.pair == pair)))
+  } by {
+    rest_after_step(earlier, Step { touches, chimes, floaters: @floaters }, pair)
+  }
+
   chimes
+}
+
+proof fn rest_after_step(history: [Step], step: Step, pair: Pair) {
+  claim is_at_rest(history + [step], history.size + 1, pair)
+    == (not are_apart(step.floaters, pair)
+      and (is_at_rest(history, history.size, pair)
+        or step.touches.any(touch => touch.pair == pair)))
+
+  prove identical((history + [step])[history.size], step)
 }
 
 // Moves the bowls through that step, and returns all of their touches in order of time.
