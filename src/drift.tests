@@ -62,20 +62,26 @@ test "a bowl that's thrown at the wall hasn't parted from the one that rests on 
   expect drift.floaters[0].velocity.x < -0.1
 }
 
+// The pairs with less water than this between their rims, found by trying them all.
+fn pairs_within(water: F64, floaters: [Floater]) -> Set<Pair> {
+  var pairs = Set<Pair>()
+  for second, b in floaters {
+    for first, a in floaters[..second] {
+      distance = (a.position.x - b.position.x).hypot(a.position.y - b.position.y)
+      if distance < a.radius + b.radius + water { pairs.add(Pair { first, second }) }
+    }
+  }
+
+  pairs
+}
+
 test "the sweep finds the same pairs as trying them all" (places: List<(u8, u8, u8)>) {
   floaters = places.map(((radius, x, y)) => {
     floater(0.02 + F64(radius) / 2003.0, F64(x) / 251.0, F64(y) / 251.0)
   })
 
-  var expected = Set<Pair>(), order = List.filled_by(floaters.size, i => Size(i))
-  for second, b in floaters {
-    for first, a in floaters[..second] {
-      distance = (a.position.x - b.position.x).hypot(a.position.y - b.position.y)
-      if distance < a.radius + b.radius + 0.01 { expected.add(Pair { first, second }) }
-    }
-  }
-
-  expect near_pairs(floaters, edit order) == expected
+  var order = List.filled_by(floaters.size, i => Size(i))
+  expect near_pairs(floaters, edit order) == pairs_within(0.01, floaters)
 }
 
 test "in a crowd, bowls stay in the pool, and chime only when they meet after parting" {
@@ -99,6 +105,45 @@ test "in a crowd, bowls stay in the pool, and chime only when they meet after pa
   }
 
   expect chimes > 20
+}
+
+test "in a crowd, the touches are just those of the bowls that float into each other" {
+  // Without eddies, the test can tell where the water will take each bowl.
+  var drift = Drift { ..Drift.settled(pool(each(30.0, 100.0)), crowd(), 1), eddy_push: 0.0 }
+  var touch_count = 0
+  for step in 0..1500 {
+    var floated = copy drift.floaters
+    for edit each in floated { each.float_on(drift.current, Vec2.zero()) }
+
+    touches = drift.move_bowls(step * step_samples)
+    expect Set.of(touches.map(touch => touch.pair)) == pairs_within(0.0, floated)
+    expect touches.all(touch => touch.sample / step_samples == step)
+    touch_count += touches.size
+  }
+
+  expect touch_count > 100
+}
+
+test "a crowd's log has each audible touch that follows a parting of 1 cm, and no other" {
+  (current, seed) = (pool(each(30.0, 100.0)), each(1..4))
+  var drift = Drift.new(current, crowd(), seed), resting = Set<Pair>()
+  var expected = List<Contact>(), held_back = 0
+
+  // The first 10 s aren't recorded, but bowls that touch in them are still at rest afterward.
+  for step in -1000..3000 {
+    for touch in drift.move_bowls(step * 480) {
+      if step >= 0 and touch.speed_um_s >= 4000 {
+        if resting.has(touch.pair) { held_back += 1 } else { expected.push(touch) }
+      }
+
+      resting.add(touch.pair)
+    }
+
+    resting = resting.intersection(pairs_within(0.01, drift.floaters))
+  }
+
+  expect simulate_drift(current, crowd(), 30, seed) == expected
+  expect expected.size > 50 and held_back > 50
 }
 
 test "the log is in order, lies within the recording, and depends only on the seed" {
