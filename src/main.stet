@@ -19,6 +19,29 @@ data Options {
 Options is cli.Cli { plan as "PLAN", out as "-o --out FOLDER" }
 
 fn run(plan_file: Path, folder: Path, settings: Settings) {
+  // There's one search, of the plan as it was read.
+  claim search.compose.calls.size <= 1
+  claim before search.compose(searched, used) {
+    last plan.parse returned parsed and identical(searched, parsed) and used == settings
+  }
+
+  // What's saved and reported is what that search found. So nothing is saved if it fails.
+  claim before output.save(_, saved_plan, performance, seconds) {
+    any search.compose(searched, _) returned found {
+      identical(saved_plan, searched)
+        and identical(performance, found.performance)
+        and seconds == settings.seconds
+    }
+  }
+
+  claim before report.summary(reported_plan, reported, seconds) {
+    any search.compose(searched, _) returned found {
+      identical(reported_plan, searched)
+        and identical(reported, found)
+        and seconds == settings.seconds
+    }
+  }
+
   given = plan.parse(io.read_text(plan_file))
 
   // The trials can take a while, so find out first whether there's anywhere to save the result.

@@ -1,9 +1,13 @@
 // These tests run the real main on a simulated machine.
 import csv
+import json
+import math { pi }
 import server/scenarios {
   CommandResult, check_concurrent, read_file, read_file_bytes, run_command, write_file,
 }
-import ./samples { channel_of, small_plan, strength }
+import ./plan { Bowl, Plan }
+import ./samples { channel_of, chromatic_bowls, plan_with, small_plan, strength }
+import ./voice { Voice }
 
 fn with_tool(scene: fn()) {
   scenarios.run(
@@ -71,6 +75,73 @@ test "the saved sound has the logged chimes, and nothing else" with scenarios {
     }
 
     expect heard_alone >= 3
+  })
+}
+
+// Writes busy.json, whose bowls chime all over the pool and often at once.
+fn write_busy_plan(pool_width: plan.PoolMeters) -> Plan {
+  var given = plan_with(chromatic_bowls())
+  given.pool.diameter_m = pool_width
+  given.wish.chimes_per_minute = 200
+  write_file("busy.json", json.encode(given))
+  given
+}
+
+// A row of the saved log. Its speed is in meters a second, and its place in meters.
+data Logged { sample: Size, bowls: List<Bowl>, speed: F64, x: F64, y: F64 }
+
+fn number_in(text: Str) -> F64 { text.to_float() else panic("that's a number") }
+
+fn read_log(log: Str, given: Plan) -> List<Logged> {
+  csv.rows(log, ',')[1..].map(row => Logged {
+    sample: Size(row[0].to_int() else panic("a sample is a number")),
+    bowls: given.bowls.filter(bowl => bowl.name == row[2] or bowl.name == row[4]),
+    speed: number_in(row[7]) / 1000.0,
+    x: number_in(row[8]),
+    y: number_in(row[9]),
+  })
+}
+
+// Plays the log the plain way, a whole ring at a time, and returns the left and right channels.
+fn play(log: [Logged], pool_width: F64, seconds: Int) -> List<List<F64>> {
+  var left = List.filled(seconds * 48_000, 0.0), right = List.filled(seconds * 48_000, 0.0)
+  for chime in log {
+    // From wall to wall, a chime goes 85% of the way from one speaker to the other.
+    angle = pi / 2.0 * (0.5 + 0.85 * chime.x / pool_width)
+    (to_left, to_right) = (angle.cos(), angle.sin())
+    for bowl in chime.bowls {
+      voice = Voice.of(bowl)
+      var ring = List.filled(voice.length(), 0.0)
+      voice.ring(chime.speed, 0, edit ring)
+      left.grow_to(max(left.size, chime.sample + ring.size), 0.0)
+      right.grow_to(left.size, 0.0)
+      for age, value in ring {
+        left[chime.sample + age] += to_left * value
+        right[chime.sample + age] += to_right * value
+      }
+    }
+  }
+
+  [left, right]
+}
+
+test "the saved sound is the saved log, played with each chime on its own side" with scenarios {
+  with_tool(() => {
+    width = each(0.8, 1.2)
+    given = write_busy_plan(width)
+    expect run_command("busy.json -o out --seconds 15 --trials 4").exit_code == 0
+    (some(wav), some(rows)) = saved("out") else panic("both were saved")
+    log = read_log(rows, given)
+    expect log.all(chime => chime.bowls.size == 2)
+    expect log.any(chime => chime.x < -width / 8.0) and log.any(chime => chime.x > width / 8.0)
+
+    played = play(log, width, 15)
+    peak = played.flat_map(channel => channel.map(value => value.abs())).max() else 0.0
+    for channel, expected in played {
+      sound = channel_of(wav, channel)
+      expect sound.size == expected.size
+      for at, value in sound { expect value.is_near(expected[at] * 29_204.0 / peak, 0.501) }
+    }
   })
 }
 

@@ -19,13 +19,19 @@ pub type Mix {
   pub readonly length: Int,
 }
 
-// Whether each collision strikes its own two bowls, both on its sample, and nothing else is struck.
+// Whether the strike is on that bowl, and is when, where and as hard as the collision was.
+spec fn is_part_in(strike: Strike, bowl: Size, contact: Contact) -> Bool {
+  strike.bowl == bowl
+    and strike.sample == contact.sample
+    and strike.speed_um_s == contact.speed_um_s
+    and strike.x_mm == contact.x_mm
+}
+
+// Whether each collision strikes its own two bowls, and nothing else is struck.
 spec fn strikes_match(strikes: [Strike], log: [Contact]) -> Bool {
   strikes.size == 2 * log.size and every at, contact in log {
-    strikes[2 * at].bowl == contact.pair.first
-      and strikes[2 * at + 1].bowl == contact.pair.second
-      and strikes[2 * at].sample == contact.sample
-      and strikes[2 * at + 1].sample == contact.sample
+    is_part_in(strikes[2 * at], contact.pair.first, contact)
+      and is_part_in(strikes[2 * at + 1], contact.pair.second, contact)
   }
 }
 
@@ -47,8 +53,10 @@ pub fn Mix.new(bowls: [Bowl], log: [Contact], pool_radius: F64, seconds: Seconds
 
   claim strikes_match(result.strikes, log)
   claim identical(result.voices, bowls.map(bowl => Voice.of(bowl)))
+  claim identical(result.pool_radius, pool_radius)
 
-  // The recording doesn't end before any ring does.
+  // The recording doesn't end before the drift or any ring does.
+  claim seconds * sample_rate <= result.length
   claim every strike in result.strikes {
     strike.sample + result.voices[strike.bowl].length() <= result.length
   }

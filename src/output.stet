@@ -17,6 +17,21 @@ pub fn would_replace(folder: Path, file: Path) -> Bool {
 }
 
 pub fn save(folder: Path, plan: Plan, performance: Performance, seconds: Seconds) {
+  // The sound is mixed from this performance, in a pool of the plan's size.
+  claim before Mix.new(mixed_bowls, mixed_log, radius, length) {
+    identical(mixed_bowls, performance.bowls)
+      and mixed_log == performance.log
+      and identical(radius, plan.pool.diameter_m / 2.0)
+      and length == seconds
+  }
+
+  claim before wav.write(sound, _) { last Mix.new returned made and identical(sound, made) }
+
+  // The log is of the same performance.
+  claim before contact_log.write(logged_bowls, logged, _) {
+    identical(logged_bowls, performance.bowls) and logged == performance.log
+  }
+
   Performance { bowls, log, .. } = performance
   mix = Mix.new(bowls, log, plan.pool.radius(), seconds)
 
