@@ -190,3 +190,35 @@ test "a run that can't save leaves no log beside the wrong sound" with scenarios
     }
   })
 }
+
+test "a kill or a power cut leaves no log beside the wrong sound" with scenarios {
+  with_tool(() => {
+    expect run_command(short_run(2)).exit_code == 0
+    newer = saved("out")
+    expect run_command(short_run(1)).exit_code == 0
+    older = saved("out")
+    expect older.0 != newer.0 and older.1 != newer.1
+
+    exit_code = simulate(() => run_command(short_run(2)).exit_code)
+    scenarios.power_loss()
+    left = saved("out")
+    expect if exit_code == 0 {
+      left == newer
+    } else {
+      left.1 is none or left == older or left == newer
+    }
+
+    // Whatever was left, the next run replaces it.
+    expect run_command(short_run(2)).exit_code == 0 and saved("out") == newer
+  })
+}
+
+test "a run in which nothing chimes leaves the last piece alone" with scenarios {
+  with_tool(() => {
+    expect run_command(short_run(1)).exit_code == 0
+    (sound_and_log, picture) = (saved("out"), read_file("out/pool.svg"))
+    write_file("still.json", small_plan.replace("30", "0"))
+    expect run_command("still.json -o out --seconds 2").exit_code == 1
+    expect saved("out") == sound_and_log and read_file("out/pool.svg") == picture
+  })
+}
