@@ -145,6 +145,48 @@ test "the saved sound is the saved log, played with each chime on its own side" 
   })
 }
 
+// The score out of 100, as README.md words it, for bowls that are in tune and the usual intervals.
+fn earned_by(log: [Logged], wanted_chimes: F64) -> F64 {
+  rate = F64(log.size) / wanted_chimes
+  consonant = log.count(chime => {
+    semitones = (chime.bowls[0].pitch.cents - chime.bowls[1].pitch.cents).abs() / 100
+    semitones > 0 and [3, 4, 5, 7, 8, 9, 0].has(semitones % 12)
+  })
+
+  100.0 * min(rate, 1.0 / rate) * (0.25 + 0.75 * F64(consonant) / F64(log.size))
+}
+
+test "the printed choice and the picture are those of the saved log" with scenarios {
+  with_tool(() => {
+    given = write_busy_plan(1.2)
+    printed = run_command("busy.json -o out --seconds 6 --trials 11 --seed {each(1..4)}").stdout
+    log = read_log(saved("out").1 else panic("it was saved"), given)
+
+    // No trial's score is above the one that the saved log earns, and the best one's is the same.
+    trials = printed.lines()[1..12].map(line => line.words().list())
+    best = trials.filter(trial => trial.has("best"))
+    expect best.size == 1 and number_in(best[0][5]).is_near(earned_by(log, 20.0), 0.051)
+    expect trials.all(trial => number_in(trial[5]) <= number_in(best[0][5]))
+
+    // The bowls to float are hers, once each, and they account for all of the log.
+    listed = printed.lines().filter(line => line.contains(" cm ")).map(line => line.words().list())
+    expect "{listed.size}" == best[0][1] and Set.of(listed.map(row => row[0])).size == listed.size
+    expect listed.sum(row => number_in(row[4])) == F64(2 * log.size)
+    for row in listed {
+      bowl = given.bowls.first_where(each => each.name == row[0]) else panic("she owns it")
+      expect row[4] == "{log.count(chime => chime.bowls.has(bowl))}"
+    }
+
+    // The picture has 600 pixels to a meter.
+    picture = read_file("out/pool.svg") else panic("it was saved")
+    expect picture.count("<circle cx='") == log.size
+    for chime in log {
+      (x, y) = (400.0 + 600.0 * chime.x, 400.0 - 600.0 * chime.y)
+      expect picture.contains("<circle cx='{x.to_fixed(1)}' cy='{y.to_fixed(1)}'")
+    }
+  })
+}
+
 test "the same options give the same piece, and another seed gives another" with scenarios {
   with_tool(() => {
     options = "plan.json --seconds 10 --trials 2"
