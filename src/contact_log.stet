@@ -10,7 +10,7 @@ const columns: List<Text> = [
   "speed_mm_s", "x_m", "y_m",
 ]
 
-pub fn write<E>(bowls: [Bowl], log: [Contact], add: fn([u8]) fails E) {
+pub fn write<E>(bowls: [Bowl], log: [Contact], add: fn([u8]) fails E) uses nothing {
   // The only free text is the names that she gave her own bowls, so they're written as they are.
   var out = csv.Writer.for_programs(',', line_ending: :lf)
   out.write_row(columns)

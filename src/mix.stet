@@ -48,7 +48,8 @@ fn strikes_of(log: [Contact]) -> List<Strike> {
   strikes
 }
 
-pub fn Mix.new(bowls: [Bowl], log: [Contact], pool_radius: F64, seconds: Seconds) -> Mix {
+pub fn Mix.new(bowls: [Bowl], log: [Contact], pool_radius: F64, seconds: Seconds) -> Mix
+    uses nothing {
   require every at in 1..log.size { log[at - 1].sample <= log[at].sample }
 
   claim strikes_match(result.strikes, log)

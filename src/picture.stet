@@ -19,7 +19,7 @@ const timeline_height = 170.0
 const wanted_color = "#ffd479"
 const other_color = "#ff6f7d"
 
-pub fn draw(plan: Plan, performance: Performance, seconds: Seconds) -> Html {
+pub fn draw(plan: Plan, performance: Performance, seconds: Seconds) -> Html uses nothing {
   current = Current.new(plan.pool)
 
   // At the typical speed, a streak is a tenth of the pool's radius long.

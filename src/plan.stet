@@ -48,7 +48,7 @@ pub spec fn has_distinct_names(bowls: [Bowl]) -> Bool {
   }
 }
 
-pub fn parse(text: Str) -> Plan {
+pub fn parse(text: Str) -> Plan uses nothing {
   claim if succeeds { has_distinct_names(result.bowls) }
 
   plan = json.decode_strict<Plan>(text, accepts_non_finite: false) catch e {

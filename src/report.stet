@@ -6,7 +6,7 @@ import ./score { Share }
 import ./search { Performance, Piece }
 import ./timing { Seconds }
 
-pub fn summary(plan: Plan, piece: Piece, seconds: Seconds) -> Text {
+pub fn summary(plan: Plan, piece: Piece, seconds: Seconds) -> Text uses nothing {
   best = piece.performance
   chimes = rate(best.score.chimes, seconds)
   """

@@ -31,7 +31,8 @@ pub table NoPiece | message: Str {
   silence         | "no bowls chimed in any trial, so try stronger pumps, a smaller pool or more --seconds"
 }
 
-pub fn compose(plan: Plan, settings: Settings) -> Piece {
+// Neither this nor what renders a piece may use a port, so the same input gives the same piece.
+pub fn compose(plan: Plan, settings: Settings) -> Piece uses nothing {
   // The performance has the best trial's score, and no trial scored more.
   claim if succeeds {
     result.best < result.trials.size

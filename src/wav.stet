@@ -12,7 +12,7 @@ const peak_level = 29_204.0
 const block_samples = sample_rate / 4
 const batch_blocks = 64
 
-pub fn write<E>(mix: Mix, add: fn([u8]) fails E) {
+pub fn write<E>(mix: Mix, add: fn([u8]) fails E) uses nothing {
   blocks = mix.length.ceil_div(block_samples)
 
   // The gain has to be known before the first byte, so everything is rendered twice.
