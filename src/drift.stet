@@ -112,6 +112,11 @@ fn Drift.settled(current: Current, bowls: [Bowl], seed: Int) -> Drift {
 }
 
 fn Drift.new(current: Current, bowls: [Bowl], seed: Int) -> Drift {
+  // The floaters are in the bowls' order, which is what lets a pair name the bowls that ring.
+  claim result.floaters.size == bowls.size and every at, bowl in bowls {
+    identical(result.floaters[at].radius, bowl.diameter_cm / 200.0)
+  }
+
   var rng = random.new(seed), floaters = List<Floater>()
   for bowl in bowls {
     floaters.push(launch(bowl.radius(), current, floaters, edit rng))

@@ -30,6 +30,16 @@ test "a collision is found where, when and as hard as it happens" {
   expect (log[0].x_mm, log[0].y_mm) == (-100, 50)
 }
 
+test "a glancing collision of unlike bowls is where their rims meet, at their closing speed" {
+  // The rims meet as the large bowl passes the center, with the small one at (0.18, 0.24) from it.
+  large = floater(0.2, -0.0005, 0.0, speed: 0.1)
+  small = floater(0.1, 0.18, 0.24)
+  var drift = in_still_water(each([large, small], [small, large]))
+  log = drift.advance(0)
+  expect log.size == 1 and (log[0].x_mm, log[0].y_mm) == (120, 160)
+  expect 59_000 <= log[0].speed_um_s <= 60_000
+}
+
 test "a collision keeps momentum and loses energy" {
   var large = floater(0.2, 0.0, 0.0, speed: 0.1), small = floater(0.1, 0.25, 0.1)
   expect collide(edit large, edit small) is not none

@@ -19,6 +19,12 @@ test "unwanted intervals cost up to three quarters of the score" {
   expect score_with(0, 10).total == 250_000
 }
 
+test "a wanted interval that's out of tune counts in part" {
+  bowls = [bowl("C4"), bowl("G4"), bowl("G4-35")]
+  score = score_of([contact(0, 1), contact(0, 2)], bowls, Wish { chimes_per_minute: 2 }, 60)
+  expect score == Score { chimes: 2, density: whole, harmony: 750_000, total: 812_500 }
+}
+
 test "the wish decides which intervals are wanted" {
   wish = Wish { chimes_per_minute: 1, intervals: [:tritone] }
   expect score_of([contact(0, 1)], [bowl("C4"), bowl("F#4")], wish, 60).total == whole

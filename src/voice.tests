@@ -44,6 +44,25 @@ test "any bowl sounds from the knock on, and has faded away by the end" (pitch: 
   expect excerpt(voice, 0.05, voice.length() - 100).all(value => value.abs() < loudness / 32_768.0)
 }
 
+test "in any bowl, each overtone fades faster than those below it, and none is cut off" (
+  pitch: Pitch,
+  ring_seconds: plan.RingSeconds?,
+) {
+  voice = Voice.of(Bowl { name: "any", diameter_cm: 20.0, pitch, ring_seconds })
+  for tone in voice.tones {
+    expect voice.tones.all(lower => lower.mode >= tone.mode or lower.decay < tone.decay)
+
+    // By its end it's under half of a 16-bit step, even if it began as the loudest sample.
+    expect 29_204.0 * (-tone.decay * F64(tone.length)).exp() < 0.5
+    expect tone.length <= voice.length()
+  }
+}
+
+test "of two bowls that she hasn't timed, the higher one fades first" {
+  untimed = ["A3", "A4", "A5"].map(note => Voice.of(Bowl { ..bowl(note), ring_seconds: none }))
+  expect untimed[0].length() > untimed[1].length() > untimed[2].length() > 48_000
+}
+
 test "the quick loop matches the formula" (pitch: Pitch, age: u16) {
   voice = Voice.of(Bowl { name: "any", diameter_cm: 20.0, pitch, ring_seconds: 1.0 })
   sound = excerpt(voice, 0.05, age)
