@@ -60,6 +60,13 @@ fn report_error(exit_code: u8, message: Str) -> u8 {
 }
 
 fn main() -> u8 {
+  // The search gets the options that she gave.
+  claim before run(_, _, used) {
+    any cli.read<Options> returned given {
+      used.seconds == given.seconds and used.trials == given.trials and used.seed == given.seed
+    }
+  }
+
   options = cli.read<Options>("bowls") catch e { return cli.report(e) }
   settings = Settings { seconds: options.seconds, trials: options.trials, seed: options.seed }
   run(options.plan.path(), options.out.path(), settings) catch failure {

@@ -198,13 +198,14 @@ test "the same options give the same piece, and another seed gives another" with
 
 test "the output doesn't replace the plan" with scenarios {
   with_tool(() => {
-    write_file("contacts.csv", small_plan)
-    expect run_command("contacts.csv -o .") == CommandResult {
+    name = each("contacts.csv", "chimes.wav", "pool.svg")
+    write_file(name, small_plan)
+    expect run_command("{name} -o .") == CommandResult {
       exit_code: 2,
-      stderr: "bowls: contacts.csv: the output would replace this file\n",
+      stderr: "bowls: {name}: the output would replace this file\n",
     }
 
-    expect read_file("contacts.csv") == small_plan
+    expect read_file(name) == small_plan
   })
 }
 

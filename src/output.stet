@@ -27,9 +27,13 @@ pub fn save(folder: Path, plan: Plan, performance: Performance, seconds: Seconds
 
   claim before wav.write(sound, _) { last Mix.new returned made and identical(sound, made) }
 
-  // The log is of the same performance.
+  // The log and the picture are of the same performance.
   claim before contact_log.write(logged_bowls, logged, _) {
     identical(logged_bowls, performance.bowls) and logged == performance.log
+  }
+
+  claim before picture.draw(drawn_plan, drawn, length) {
+    identical(drawn_plan, plan) and identical(drawn, performance) and length == seconds
   }
 
   Performance { bowls, log, .. } = performance

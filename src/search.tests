@@ -53,3 +53,16 @@ test "pumps that add up to a torrent are refused, but one at full speed isn't" {
   given.pool.pumps = List.filled(40, pump)
   expect compose(given, settings) fails :torrent
 }
+
+test "the limit on the current is 200 cm/s" {
+  // Together these drive the water at 2.12 times their own speed.
+  (speed_cm_s, is_refused) = each((94.0, false), (95.0, true))
+  var given = plan.parse(small_plan)
+  given.pool.pumps = List.filled(2, Pump { x_m: 0.0, y_m: -0.35, heading_degrees: 0.0, speed_cm_s })
+  settings = Settings { seconds: 5, trials: 1, seed: 1 }
+  if is_refused {
+    expect compose(given, settings) fails :torrent
+  } else {
+    expect compose(given, settings) succeeds
+  }
+}
