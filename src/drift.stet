@@ -170,8 +170,6 @@ proof fn rest_after_step(history: [Step], step: Step, pair: Pair) {
     == (not are_apart(step.floaters, pair)
       and (is_at_rest(history, history.size, pair)
         or step.touches.any(touch => touch.pair == pair)))
-
-  prove identical((history + [step])[history.size], step)
 }
 
 // Moves the bowls through that step, and returns all of their touches in order of time.
