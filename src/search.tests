@@ -66,3 +66,11 @@ test "the limit on the current is 200 cm/s" {
     expect compose(given, settings) succeeds
   }
 }
+
+test "a pump on the wall makes the bowls chime, whether it points across the pool or along it" {
+  (heading_degrees, speed_cm_s) = each((90.0, 25.0), (0.0, 100.0))
+  var given = plan_with(chromatic_bowls())
+  given.pool.pumps = [Pump { x_m: 0.0, y_m: -0.5, heading_degrees, speed_cm_s }]
+  piece = compose(given, Settings { seconds: 10, trials: 1, seed: 1 })
+  expect piece.performance.log.size > 10
+}
