@@ -35,6 +35,21 @@ test "a jet leaves its pump along its heading, at about its speed" {
   expect velocity.x.is_near(0.0, 1e-9) and velocity.y.is_near(0.2, 0.01)
 }
 
+test "wherever a pump is and however it points, it drives the water there at about its speed" (
+  bearing: u8,
+  heading: u8,
+) {
+  pump = any_pump(each(0, 100, 190, 215, 225, 235, 245, 255), bearing, heading)
+  current = pool_with([pump])
+  nearby = evenly_spread(200)
+    .map(offset => place_of(pump) + offset * 0.6)
+    .filter(point => point.length() <= 2.0)
+
+  // The pump's speed is 0.5 m/s. The swirl that it drives adds up to 35% of that.
+  expect nearby.any(point => current.velocity_at(point).dot(direction_of(pump)) > 0.7 * 0.5)
+  expect current.top_speed() < 1.4 * 0.5
+}
+
 test "a pump along the wall turns the whole pool its way" {
   (heading_degrees, far_side) = each((0.0, -1.0), (180.0, 1.0))
   current = pool_with([Pump { x_m: 0.0, y_m: -1.5, heading_degrees, speed_cm_s: 20.0 }])
