@@ -22,6 +22,8 @@
   each other, even if their first touch was too soft to hear, or a third bowl knocks them together.
   The gap is measured 100 times a second, once the wall and the other bowls have pushed back.
 - A touch at under 4 mm/s is too soft to hear.
+- A pump may be on the wall. If it points across the pool or at the wall, its jet forms up to a
+  quarter of the pool's radius out from the wall. Near the wall a jet loses up to a third of its speed.
 - The bowls drift for 10 s before the recording starts. Every trial uses the same seed.
 - A selection has at least two bowls, and covers at most half of the pool. A bowl that's too large
   for that is never chosen.

@@ -1,6 +1,7 @@
 // The steady current on the pool's surface. It's a swirl that the pumps drive together, plus a jet
 // at each pump. Neither crosses the wall, and neither gathers water anywhere, so bowls keep
 // circling and don't collect in one spot.
+import arrays
 import vectors { Vec2 }
 import ./plan { Pool, Pump }
 
@@ -10,6 +11,10 @@ pub type Vector = Vec2<F64>
 // A jet is the stream between two vortices that turn opposite ways. This is the distance from the
 // pump to each of them, and the size of their cores, in pool radii.
 const jet_half_width = 0.15
+
+// A jet draws its water from behind it, and needs somewhere to send it. So one that's square to the
+// wall forms at least this far from it, in pool radii. One that runs along the wall needs no room.
+const jet_room = 0.25
 
 // How much of a jet's speed the swirl gets, if the pump is at the wall and points along it.
 const swirl_share = 0.7
@@ -35,17 +40,29 @@ pub fn Current.new(pool: Pool) -> Current {
     direction = direction_of(pump)
     speed = pump.speed_cm_s / 100.0
     torque += place.cross(direction) * speed * speed
-
-    // In open water, this strength gives the stream exactly the pump's speed.
-    strength = speed * jet_half_width
-    to_left = direction.perpendicular() * jet_half_width
-    vortices.push(Vortex { center: place + to_left, strength })
-    vortices.push(Vortex { center: place - to_left, strength: -strength })
+    vortices.extend(jet(place, direction, speed))
   }
 
   // The swirl speeds up until its drag, which grows as the square of its speed, matches the torque.
   swirl = swirl_share * torque.abs().sqrt().copysign(torque)
   Current { radius: pool.radius(), swirl, vortices }
+}
+
+// `place` is the pump's, in pool radii.
+fn jet(place: Vector, direction: Vector, speed: F64) -> [Vortex; 2] {
+  nearest_wall = place.normalize_or_zero()
+  farthest = 1.0 - jet_room * nearest_wall.dot(direction).abs()
+  middle = if place.length() > farthest { nearest_wall * farthest } else { place }
+
+  // In open water, these strengths give the stream a speed of exactly 1.
+  to_left = direction.perpendicular() * jet_half_width
+  left = Vortex { center: middle + to_left, strength: jet_half_width }
+  right = Vortex { center: middle - to_left, strength: -jet_half_width }
+
+  // Along the wall, their mirror images add to the stream, and would make it up to twice as fast.
+  at_wall = (left.velocity_at(nearest_wall) + right.velocity_at(nearest_wall)).length()
+  scale = speed / max(at_wall, 1.0)
+  arrays.map([left, right], vortex => Vortex { ..vortex, strength: vortex.strength * scale })
 }
 
 // Includes the vortex's mirror image beyond the wall, which cancels the flow through the wall.
