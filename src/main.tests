@@ -234,6 +234,18 @@ test "a run that can't save leaves no log beside the wrong sound" with scenarios
   })
 }
 
+test "a run that finds the disk full leaves the last piece alone" with scenarios {
+  with_tool(() => {
+    expect run_command(short_run(1)).exit_code == 0
+    older = saved("out")
+
+    scenarios.set_disk_fault(:full)
+    expect run_command(short_run(2)).exit_code == 2
+    scenarios.set_disk_fault(:ok)
+    expect saved("out").1 == older.1 and saved("out").0 == older.0
+  })
+}
+
 test "a kill or a power cut leaves no log beside the wrong sound" with scenarios {
   with_tool(() => {
     expect run_command(short_run(2)).exit_code == 0
