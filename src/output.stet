@@ -36,6 +36,11 @@ pub fn save(folder: Path, plan: Plan, performance: Performance, seconds: Seconds
     identical(drawn_plan, plan) and identical(drawn, performance) and length == seconds
   }
 
+  // The old log isn't removed until the new piece has been made, and no power cut brings it back.
+  claim before io.remove(_, is_durable) {
+    is_durable and wav.write returned _ and picture.draw returned _ and contact_log.write returned _
+  }
+
   Performance { bowls, log, .. } = performance
   mix = Mix.new(bowls, log, plan.pool.radius(), seconds)
 

@@ -1,0 +1,49 @@
+import file_details
+import system { FakeDisk }
+import ./samples { bowl, contact, plan_with }
+import ./score
+
+with Fs, Disk, FileInfo, FileControl = FakeDisk.new()
+
+// Saves a piece whose only chime is at this sample, so that all three files depend on it.
+fn save_chime_at(sample: Int) {
+  given = plan_with([bowl("C4"), bowl("G4")])
+  log = [contact(0, 1, sample)]
+  earned = score.score_of(log, given.bowls, given.wish, 1)
+  io.make_folders("out")
+  save("out", given, Performance { bowls: given.bowls, log, score: earned }, 1)
+}
+
+test "however much room the disk has, a save replaces the whole piece or none of it" {
+  save_chime_at(20_000)
+  newer = Fs.files
+  save_chime_at(0)
+  older = Fs.files
+
+  // The room runs out at the start, in the middle or at the very end of each file.
+  sizes = [sound_name, picture_name, log_name].map(name => newer["out/{name}"].size)
+  full_files = each(0..=3)
+  spare = if full_files < 3 { each(0, sizes[full_files] / 2, sizes[full_files] - 1) } else { 0 }
+  Fs.free_bytes = sizes[..full_files].sum() + spare
+  save_chime_at(20_000) catch io.Error { reason: :full, .. } {
+    expect full_files < 3 and Fs.files == older
+    return
+  }
+
+  expect Fs.files == newer
+}
+
+test "if a file is read-only or is a folder, a save replaces none of the piece" {
+  save_chime_at(0)
+  name = each(sound_name, picture_name, log_name)
+  if each(false, true) {
+    file_details.set_metadata(io.open("out/{name}"), mode: 0o444)
+  } else {
+    io.remove("out/{name}")
+    io.make_folders("out/{name}")
+  }
+
+  older = Fs.files
+  expect save_chime_at(20_000) fails io.Error { reason: :denied | :is_folder, .. }
+  expect Fs.files == older
+}
