@@ -35,8 +35,10 @@
 - Unisons aren't wanted unless the wish names them, or the best set would be all one note.
 - If no trial chimes, nothing is saved.
 - The loudest sample is always 1 dB under full scale, so levels can't be compared between pieces.
-- A run replaces the three files in its folder. If it fails while saving, the log may be missing,
-  but it's never left beside another piece's sound.
+- A run replaces the three files in its folder, once it has written all the new ones in
+  .bowls-drafts/ there. Until then, a full disk or Ctrl-C leaves the last piece whole, and so does a
+  file that's read-only. If it stops in the moment when they're moved into place, the log may be
+  missing, but it's never left beside another piece's sound. The next run removes any drafts.
 - A pool is 0.3 to 100 m wide, a bowl 4 to 100 cm, a pitch C0 to B9, a ring 0.1 to 60 s, a jet 0 to
   100 cm/s, and a wish 1 to 100,000 chimes a minute. Pumps that together drive the water at over
   200 cm/s are refused, and so is a field that the plan doesn't know.

@@ -198,7 +198,7 @@ test "the same options give the same piece, and another seed gives another" with
 
 test "the output doesn't replace the plan" with scenarios {
   with_tool(() => {
-    name = each("contacts.csv", "chimes.wav", "pool.svg")
+    name = each("contacts.csv", "chimes.wav", "pool.svg", ".bowls-drafts/plan.json")
     write_file(name, small_plan)
     expect run_command("{name} -o .") == CommandResult {
       exit_code: 2,

@@ -12,8 +12,15 @@ const sound_name = "chimes.wav"
 const picture_name = "pool.svg"
 const log_name = "contacts.csv"
 
+// In the order that they're put in place.
+const names: List<Text> = [sound_name, picture_name, log_name]
+
+// The new files wait in this folder until all three are whole.
+const drafts_name = ".bowls-drafts"
+
 pub fn would_replace(folder: Path, file: Path) -> Bool {
-  [sound_name, picture_name, log_name].any(name => io.is_same_file(file, "{folder}/{name}"))
+  names.any(name => io.is_same_file(file, "{folder}/{name}"))
+    or io.is_within(file, "{folder}/{drafts_name}")
 }
 
 pub fn save(folder: Path, plan: Plan, performance: Performance, seconds: Seconds) {
@@ -44,11 +51,34 @@ pub fn save(folder: Path, plan: Plan, performance: Performance, seconds: Seconds
   Performance { bowls, log, .. } = performance
   mix = Mix.new(bowls, log, plan.pool.radius(), seconds)
 
-  // The old log goes first and the new one comes last. So however a run ends, and whatever runs
-  // beside it, a log is never left with another piece's sound.
   _lock = io.lock("{folder}/")
-  io.remove("{folder}/{log_name}")
-  io.save_with("{folder}/{sound_name}", add => wav.write(mix, add))
-  io.save("{folder}/{picture_name}", picture.draw(plan, performance, seconds).text())
-  io.save_with("{folder}/{log_name}", add => contact_log.write(bowls, log, add))
+  for name in names { check_replaceable("{folder}/{name}") }
+
+  // A run that was killed may have left its drafts.
+  drafts: Path = "{folder}/{drafts_name}"
+  io.remove_tree(drafts, durable: false)
+  io.make_folders(drafts)
+  {
+    drawing = picture.draw(plan, performance, seconds).text()
+    io.stage_with("{folder}/{sound_name}", "{drafts}/{sound_name}", add => wav.write(mix, add))
+    io.stage("{folder}/{picture_name}", drawing, "{drafts}/{picture_name}")
+    io.stage_with("{folder}/{log_name}", "{drafts}/{log_name}", add => {
+      contact_log.write(bowls, log, add)
+    })
+
+    // The old log goes first and the new one comes last. So however a run ends, and whatever runs
+    // beside it, a log is never left with another piece's sound.
+    io.remove("{folder}/{log_name}")
+    for name in names { io.rename("{drafts}/{name}", "{folder}/{name}") }
+  } catch e {
+    io.remove_tree(drafts, durable: false) catch _ {}  // The first failure is the one to report.
+    fail e
+  }
+
+  io.remove_tree(drafts, durable: false)
+}
+
+// Fails for a folder or a read-only file. A rename would replace one that's read-only.
+fn check_replaceable(path: Path) {
+  if io.exists(path) { _ = io.open_to_write(path, create: false) }
 }

@@ -37,7 +37,7 @@ test "if a file is read-only or is a folder, a save replaces none of the piece" 
   save_chime_at(0)
   name = each(sound_name, picture_name, log_name)
   if each(false, true) {
-    file_details.set_metadata(io.open("out/{name}"), mode: 0o444)
+    file_details.set_metadata(io.open_to_write("out/{name}"), mode: 0o444)
   } else {
     io.remove("out/{name}")
     io.make_folders("out/{name}")
