@@ -47,3 +47,24 @@ test "if a file is read-only or is a folder, a save replaces none of the piece" 
   expect save_chime_at(20_000) fails io.Error { reason: :denied | :is_folder, .. }
   expect Fs.files == older
 }
+
+fn saved() -> List<List<u8>?> { names.map(name => Fs.files.get("out/{name}")) }
+
+test "whichever change fails or loses power, a log is only ever beside its own sound and picture" {
+  save_chime_at(20_000)
+  (newer, changes_before) = (saved(), Fs.changes_tried)
+  save_chime_at(0)
+  (older, changes) = (saved(), Fs.changes_tried - changes_before)
+
+  at = each(0..changes)
+  if each(false, true) { Disk.power_loss_after = at } else { Fs.failing_changes = [at] }
+  var has_failed = false
+  save_chime_at(20_000) catch _ { has_failed = true }
+  Disk.restart(each(0..4))
+  left = saved()
+  expect left == newer or (has_failed and (left == older or left[2] is none))
+
+  // Whatever was left, the next save replaces it, and leaves no drafts.
+  save_chime_at(20_000)
+  expect saved() == newer and Fs.files.size == 3
+}
