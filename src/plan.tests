@@ -34,6 +34,18 @@ test "a bowl can't be listed twice" {
   expect refusal("tea", each("soup", "soup ")) == `bowls[3]: "soup" is listed twice`
 }
 
+test "a bowl can't be listed twice under names that only look the same" {
+  (first, second) = each(
+    ("soup", "soup\u{a0}"),
+    ("tea 1", "tea\u{a0}1"),
+    ("tea 1", "tea  1"),
+    ("soup", "so\u{200b}up"),
+    ("c\u{e9}ladon", "ce\u{301}ladon"),
+  )
+
+  expect parse(small_plan.replace("soup", first).replace("salad", second)) fails BadPlan { .. }
+}
+
 test "a damaged plan is read or refused, and never panics" (position: u16, new_byte: u8?) {
   var damaged = copy small_plan.bytes
   index = Int(position) % damaged.size
