@@ -1,4 +1,5 @@
-import ./samples { small_plan }
+import unicode
+import ./samples { bowl, plan_with, small_plan }
 
 // Returns the message with which the sample is refused, after one part of it is replaced.
 fn refusal(part: Str, replacement: Str) -> Text {
@@ -44,6 +45,29 @@ test "a bowl can't be listed twice under names that only look the same" {
   )
 
   expect parse(small_plan.replace("soup", first).replace("salad", second)) fails BadPlan { .. }
+}
+
+fn plan_naming(first: Name, second: Name) -> Text {
+  json.encode(plan_with([first, second].map(name => Bowl { ..bowl("C4"), name })))
+}
+
+test "two names are one bowl if they read the same, and two if they don't" (ending: Name) {
+  name = "th\u{e9} {ending}"
+  space = each(" ", "  ", "\u{a0}", "\u{2009}", "\u{202f}", "\u{3000}")
+  hidden = each("\u{ad}", "\u{200b}", "\u{2060}", "\u{feff}")
+  for twin in [
+    unicode.nfd(name),
+    "{space}{name}{space}",
+    name.replace(" ", space),
+    "{name} {hidden}",
+    "the{hidden}\u{301} {ending}",
+  ] {
+    expect parse(plan_naming(name, twin)) fails BadPlan { .. }
+  }
+
+  for start in ["the ", "Th\u{e9} ", "th\u{e9}2 ", "t h\u{e9} "] {
+    expect parse(plan_naming(name, "{start}{ending}")).bowls.size == 2
+  }
 }
 
 test "a damaged plan is read or refused, and never panics" (position: u16, new_byte: u8?) {
