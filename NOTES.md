@@ -25,6 +25,8 @@
 - A pump may be on the wall. If it points across the pool or at the wall, its jet forms up to a
   quarter of the pool's radius out from the wall. Near the wall a jet loses up to a third of its speed.
 - The bowls drift for 10 s before the recording starts. Every trial uses the same seed.
+- Two names with the same words are the same bowl, however their spaces and accents were typed and
+  whatever hidden characters they have, so the plan is refused. Capitals do tell names apart.
 - A selection has at least two bowls, and covers at most half of the pool. A bowl that's too large
   for that is never chosen.
 - No selection is tried twice, so a few bowls give fewer trials than were asked for. The earliest

@@ -3,6 +3,7 @@
 // and keep the simulation within the sizes and speeds that its time step can follow.
 import json { Json }
 import scan
+import unicode
 import ./harmony { Interval }
 import ./pitch { Pitch }
 
@@ -37,6 +38,17 @@ fn is_name(text: Str) -> Bool {
   not text.is_blank() and text.char_list().all(c => c >= ' ' and not c.is_unsafe_to_print())
 }
 
+// Leaves out what a reader can't see: hidden characters, which spaces were typed and how many, and
+// whether an accent is a character of its own.
+fn as_read(name: Str) -> Text {
+  var visible = ""
+  for c in name.chars {
+    if not unicode.is_default_ignorable(c) { visible.push_char(c) }
+  }
+
+  unicode.words(unicode.nfc(visible)).join(" ")
+}
+
 pub fn Pool.radius(self) -> F64 { @diameter_m / 2.0 }
 
 // In meters, like every length in the simulation.
@@ -66,7 +78,7 @@ pub fn parse(text: Str) -> Plan uses nothing {
   // The log tells bowls apart by name, and a bowl that was listed twice could be chosen twice.
   var names = Set<Text>()
   for index, bowl in plan.bowls {
-    name = bowl.name.trim()
+    name = as_read(bowl.name)
     if names.has(name) {
       fail BadPlan { message: "bowls[{index}]: \"{name}\" is listed twice" }
     }
