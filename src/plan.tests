@@ -23,6 +23,17 @@ test "a mistake is reported with its place" {
   expect refusal("ring_seconds", "ring").starts_with("line 8: bowls[0].ring: ")
 }
 
+// The sample, with a pool of this width and its pump at this place.
+fn with_pump_at(width: Str, x: Str, y: Str) -> Text {
+  small_plan
+    .replace(`"diameter_m": 1.0`, `"diameter_m": ` + width)
+    .replace(`"x_m": 0, "y_m": -0.35`, `"x_m": ` + x + `, "y_m": ` + y)
+}
+
+test "a pump can be exactly on the wall" {
+  expect parse(with_pump_at("2.8", "0.84", "1.12")) succeeds
+}
+
 test "she can name the intervals that she wants" {
   expect parse(small_plan).wish.intervals == harmony.consonances
   expect parse(
