@@ -34,6 +34,19 @@ test "a pump can be exactly on the wall" {
   expect parse(with_pump_at("2.8", "0.84", "1.12")) succeeds
 }
 
+fn meters(millimeters: Int) -> Text { (F64(millimeters) / 1000.0).to_fixed(3) }
+
+test "every whole centimeter that's on a wall is in the pool, and a millimeter further isn't" {
+  for radius in 150..=3000 by 10 {
+    for x in 0..=radius by 10 {
+      y = (radius * radius - x * x).isqrt()
+      if x * x + y * y != radius * radius { continue }
+      expect parse(with_pump_at(meters(2 * radius), meters(x), meters(-y))) succeeds
+      expect parse(with_pump_at(meters(2 * radius), meters(x), meters(-y - 1))) fails BadPlan { .. }
+    }
+  }
+}
+
 test "she can name the intervals that she wants" {
   expect parse(small_plan).wish.intervals == harmony.consonances
   expect parse(
