@@ -34,6 +34,9 @@ pub Plan is Json
 
 pub data BadPlan { message: Text }
 
+// The distance to a place that's exactly on the wall can round to a hair over the radius.
+const rounding_meters = 1e-9
+
 fn is_name(text: Str) -> Bool {
   not text.is_blank() and text.char_list().all(c => c >= ' ' and not c.is_unsafe_to_print())
 }
@@ -70,7 +73,7 @@ pub fn parse(text: Str) -> Plan uses nothing {
   }
 
   for index, pump in plan.pool.pumps {
-    if pump.x_m.hypot(pump.y_m) > plan.pool.radius() {
+    if pump.x_m.hypot(pump.y_m) > plan.pool.radius() + rounding_meters {
       fail BadPlan { message: "pool.pumps[{index}]: is outside the pool" }
     }
   }
