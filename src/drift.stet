@@ -85,6 +85,11 @@ pub fn simulate_drift(
   seconds: Seconds,
   seed: Int,
 ) -> List<Contact> {
+  // What drifts is these bowls, in this order, on this current and with this seed.
+  claim before Drift.new(water, floated, used_seed) {
+    identical(water, current) and identical(floated, bowls) and used_seed == seed
+  }
+
   // The log has the chimes of one unbroken drift, from when it had settled.
   claim last Drift.advance(drift, _) returned _
     and drift.history.size == settling_steps + seconds * steps_per_second

@@ -51,7 +51,11 @@ pub fn compose(plan: Plan, settings: Settings) -> Piece uses nothing {
   claim never uses simulate_drift except [run_round, replay]
   claim replay.calls.size <= 1
 
-  // It's a drift of the best trial's bowls in her pool, and has the score that its log earns.
+  // There are no more trials than she asked for, and her seed chooses them.
+  claim if succeeds { result.trials.size <= settings.trials }
+  claim before Proposer.new(given, seed) { identical(given, plan) and seed == settings.seed }
+
+  // The performance is a drift of the best trial's bowls in her pool, and its log earns its score.
   claim if succeeds {
     identical(result.performance.bowls, result.trials[result.best].selection.bowls(plan.bowls))
   }
@@ -113,6 +117,7 @@ fn run_trials(plan: Plan, current: Current, settings: Settings) -> List<Trial> {
   }
 
   claim every run_round(_, _, _, _) returned tried { are_kept(tried, result) }
+  claim result.size <= settings.trials
 
   var proposer = Proposer.new(plan, settings.seed) else return []
   var trials = List<Trial>()
