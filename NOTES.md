@@ -7,6 +7,17 @@
 - **What shape is the pool?** The bowls circle, so it's round.
 - **Is a touch that's too soft to hear a contact?** Here it isn't, so it's neither logged nor rung.
   Nor is a touch of the pool's wall, which is taken to be soft.
+- **Should a hard knock ring if the two bowls are already resting together in silence?** Here it
+  doesn't. In a crowded pool, that silences up to about one knock in a hundred.
+- **Should enough trials try every selection?** Here the search guesses at random, and stops when it
+  keeps guessing ones that it has tried. Given unlimited trials, it tries 501 of the 502 selections
+  of nine bowls, and 69% of those that fit the example's bowls in a 0.55 m pool.
+- **Should the list of bowls to float be saved?** Here it's only printed, and a chosen bowl that
+  never chimes is in none of the files.
+- **Should the log guard against spreadsheet formulas?** Here names are written as they are, so a
+  spreadsheet may work out a name that starts with = or +.
+- **Do tiny bowls float beside huge ones?** A 4 cm bowl that's caught between a 100 cm one and the
+  wall can slip under its rim for a moment. Preventing that would take a finer, slower simulation.
 
 ## Rules that must always hold
 1. Each collision in the log rings exactly its two bowls, and both start on the logged sample.
@@ -23,17 +34,18 @@
   The gap is measured 100 times a second, once the wall and the other bowls have pushed back.
 - A touch at under 4 mm/s is too soft to hear.
 - A pump may be on the wall. If it points across the pool or at the wall, its jet forms up to a
-  quarter of the pool's radius out from the wall. Near the wall a jet loses up to a third of its speed.
+  quarter of the pool's radius out from the wall. A jet near the wall loses up to a third of its
+  speed.
 - The bowls drift for 10 s before the recording starts. Every trial uses the same seed.
 - Two names with the same words are the same bowl, however their spaces and accents were typed and
   whatever hidden characters they have, so the plan is refused. Capitals do tell names apart.
 - A selection has at least two bowls, and covers at most half of the pool. A bowl that's too large
   for that is never chosen.
-- No selection is tried twice, so a few bowls give fewer trials than were asked for. The earliest
-  trial wins a tie.
+- No selection is tried twice, and the search stops after 2,000 guesses in a row that it has tried.
+  So a few bowls give fewer trials than were asked for. The earliest trial wins a tie.
 - An interval wider than an octave counts as what's left after whole octaves. It's in tune within
-  20 cents, and counts for less from there, down to nothing at 50. The log, the picture and the list
-  of intervals just go by the nearest one.
+  20 cents, and counts for less from there, in whole percents, down to nothing at 50. The log, the
+  picture and the list of intervals just go by the nearest one.
 - Unisons aren't wanted unless the wish names them, or the best set would be all one note.
 - If no trial chimes, nothing is saved.
 - The loudest sample is always 1 dB under full scale, so levels can't be compared between pieces.
