@@ -1,7 +1,6 @@
 // The steady current on the pool's surface. It's a swirl that the pumps drive together, plus a jet
 // at each pump. Neither crosses the wall, and neither gathers water anywhere, so bowls keep
 // circling and don't collect in one spot.
-import arrays
 import vectors { Vec2 }
 import ./plan { Pool, Pump }
 
@@ -40,7 +39,7 @@ pub fn Current.new(pool: Pool) -> Current {
     direction = direction_of(pump)
     speed = pump.speed_cm_s / 100.0
     torque += place.cross(direction) * speed * speed
-    vortices.extend(jet(place, direction, speed))
+    vortices.append(jet(place, direction, speed))
   }
 
   // The swirl speeds up until its drag, which grows as the square of its speed, matches the torque.
@@ -49,7 +48,7 @@ pub fn Current.new(pool: Pool) -> Current {
 }
 
 // `place` is the pump's, in pool radii.
-fn jet(place: Vector, direction: Vector, speed: F64) -> [Vortex; 2] {
+fn jet(place: Vector, direction: Vector, speed: F64) -> List<Vortex> {
   nearest_wall = place.normalize_or_zero()
   farthest = 1.0 - jet_room * nearest_wall.dot(direction).abs()
   middle = if place.length() > farthest { nearest_wall * farthest } else { place }
@@ -62,7 +61,7 @@ fn jet(place: Vector, direction: Vector, speed: F64) -> [Vortex; 2] {
   // Along the wall, their mirror images add to the stream, and would make it up to twice as fast.
   at_wall = (left.velocity_at(nearest_wall) + right.velocity_at(nearest_wall)).length()
   scale = speed / max(at_wall, 1.0)
-  arrays.map([left, right], vortex => Vortex { ..vortex, strength: vortex.strength * scale })
+  [left, right].map(vortex => Vortex { ..vortex, strength: vortex.strength * scale })
 }
 
 // Includes the vortex's mirror image beyond the wall, which cancels the flow through the wall.
