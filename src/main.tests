@@ -277,3 +277,51 @@ test "a run in which nothing chimes leaves the last piece alone" with scenarios 
     expect saved("out") == sound_and_log and read_file("out/pool.svg") == picture
   })
 }
+
+// Writes plan.json, with a 1.5 m pool. A bowl is given as "salad 26 G4", and may end with its mark.
+fn write_plan(chimes_per_minute: Int, bowls: [Str]) {
+  listed = bowls.map(bowl => {
+    words = bowl.words().list()
+    mark = if words.get(3) is some(word) { ", \"float\": \"{word}\"" } else { "" }
+    "\{\"name\": \"{words[0]}\", \"diameter_cm\": {words[1]}, \"pitch\": \"{words[2]}\"{mark}}"
+  })
+
+  write_file(
+    "plan.json",
+    """
+      \{
+        "pool": \{
+          "diameter_m": 1.5,
+          "pumps": [\{"x_m": 0, "y_m": -0.55, "heading_degrees": 10, "speed_cm_s": 25}]
+        },
+        "wish": \{"chimes_per_minute": {chimes_per_minute}},
+        "bowls": [{listed.join(", ")}]
+      }
+      """,
+  )
+}
+
+test "marks that allow no selection are reported" with scenarios {
+  with_tool(() => {
+    write_plan(6, ["basin 100 C3 always", "tub 40 G3 always", "soup 19 C5", "tea 14 E5"])
+    expect run_command("plan.json --out piece") == CommandResult {
+      exit_code: 1,
+      stderr: "bowls: the bowls that are marked always cover more than half of the pool\n",
+    }
+
+    write_plan(6, ["salad 26 G4 never", "soup 19 C5", "tea 14 E5 never"])
+    expect run_command("plan.json --out piece") == CommandResult {
+      exit_code: 1,
+      stderr: "bowls: it takes two bowls that together cover no more than half of the pool\n",
+    }
+  })
+}
+
+test "a mark with another word is refused" with scenarios {
+  with_tool(() => {
+    write_plan(6, ["salad 26 G4 sometimes", "soup 19 C5", "tea 14 E5"])
+    result = run_command("plan.json --out piece")
+    expect result.exit_code == 2 and result.stdout == ""
+    expect result.stderr.starts_with("bowls: plan.json: line 7: bowls[0].float: ")
+  })
+}

@@ -15,8 +15,17 @@ pub data Pool { diameter_m: PoolMeters, pumps: List<Pump> }
 // from her. A heading of 0 points along x, and one of 90 along y.
 pub data Pump { x_m: F64, y_m: F64, heading_degrees: Degrees, speed_cm_s: JetSpeed }
 
-// `ring_seconds` is how long the bowl can be heard after a tap, if she has timed it.
-pub data Bowl { name: Name, diameter_cm: BowlCentimeters, pitch: Pitch, ring_seconds: RingSeconds? }
+// `ring_seconds` is how long the bowl can be heard after a tap, if she has timed it. The search
+// chooses among the bowls that have no `float` mark.
+pub data Bowl {
+  name: Name,
+  diameter_cm: BowlCentimeters,
+  pitch: Pitch,
+  ring_seconds: RingSeconds?,
+  float: Mark? = none,
+}
+
+pub type Mark = always | never
 
 // `intervals` are those that she'd like to hear between the two bowls of a collision.
 pub data Wish { chimes_per_minute: ChimeRate, intervals: Intervals = harmony.consonances }

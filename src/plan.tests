@@ -55,6 +55,17 @@ test "she can name the intervals that she wants" {
   expect refusal("40", `40, "intervals": []`) == "line 6: wish.intervals: must name an interval"
 }
 
+test "a bowl can be marked always or never, and with no other word" {
+  text = small_plan
+    .replace(`"E5"`, `"E5", "float": "always"`)
+    .replace(`"C5"`, `"C5", "float": "never"`)
+    .replace(`"G4"`, `"G4", "float": null`)
+  expect parse(text).bowls.map(each => each.float) == [:always, :never, none, none]
+
+  word = each(`"sometimes"`, `"Always"`, `""`, "true", "0")
+  expect refusal(`"C5"`, `"C5", "float": ` + word).starts_with("line 9: bowls[1].float: ")
+}
+
 test "a bowl can't be listed twice" {
   expect refusal("tea", each("soup", "soup ")) == `bowls[3]: "soup" is listed twice`
 }

@@ -1,7 +1,7 @@
 // Suggests selections that are worth a trial. These are only guesses, and the trials judge them.
 import random
 import ./harmony
-import ./plan { Plan }
+import ./plan { Mark, Plan }
 import ./selection { Selection }
 
 // How much of the water the bowls may cover, in billionths. Any disks with half of a circle's area
@@ -11,8 +11,15 @@ const max_cover = 500_000_000
 // After this many repeats in a row, there's taken to be nothing new left to suggest.
 const max_attempts = 2000
 
-// `usable` has the bowls that leave room for another.
-pub type Proposer { plan: read Plan, usable: List<Size>, proposed: Set<Selection>, rng: random.Rng }
+// Every selection starts from `required`, which has just the always bowls. `usable` has the
+// unmarked bowls that there's room for in some selection.
+pub type Proposer {
+  plan: read Plan,
+  required: Draft,
+  usable: List<Size>,
+  proposed: Set<Selection>,
+  rng: random.Rng,
+}
 
 // A selection that's being built. `affinity` is each bowl's total fit with those that are chosen.
 type Draft { is_chosen: List<Bool>, size: Int, cover: Int, affinity: List<Int> }
@@ -23,20 +30,38 @@ fn cover_of(plan: Plan, at: Size) -> Int {
   (share * 1e9).to_int() else panic("sizes have ranges")
 }
 
-// Returns none unless there are two bowls that can float together.
-pub fn Proposer.new(plan: Plan, seed: Int) -> Proposer? {
-  smallest = try plan.bowls.find_min_by(bowl => bowl.diameter_cm)
-  usable = List
-    .filled_by(plan.bowls.size, at => Size(at))
-    .filter(at => cover_of(plan, at) + cover_of(plan, smallest) <= max_cover)
-  if usable.size < 2 { return none }
-  Proposer { plan, usable, proposed: Set(), rng: random.stream(seed, 1) }
+fn positions_marked(plan: Plan, mark: Mark?) -> List<Size> {
+  List.filled_by(plan.bowls.size, at => Size(at)).filter(at => plan.bowls[at].float == mark)
 }
 
-// Starts from nothing. A `fullness` of 0 aims for two bowls, and one of 1 for all of them.
+pub fn always_bowls_fit(plan: Plan) -> Bool {
+  positions_marked(plan, :always).sum(at => cover_of(plan, at)) <= max_cover
+}
+
+// Returns none unless her marks allow a selection of two or more bowls that can float together.
+pub fn Proposer.new(plan: Plan, seed: Int) -> Proposer? {
+  if not always_bowls_fit(plan) { return none }
+  required = Draft.of_always_bowls(plan)
+  unmarked = positions_marked(plan, none)
+
+  // With no always bowl for company, a bowl has to leave room for the smallest.
+  var room = max_cover - required.cover
+  if required.size == 0 { room -= try unmarked.map(at => cover_of(plan, at)).min() }
+
+  usable = unmarked.filter(at => cover_of(plan, at) <= room)
+  if required.size + usable.size < 2 { return none }
+  Proposer { plan, required, usable, proposed: Set(), rng: random.stream(seed, 1) }
+}
+
+fn Proposer.fewest_bowls(self) -> Int { max(@required.size, 2) }
+
+fn Proposer.most_bowls(self) -> Int { @required.size + @usable.size }
+
+// Starts from the always bowls. A `fullness` of 0 aims for the fewest bowls, and 1 for the most.
 pub fn Proposer.fresh(edit self, fullness: F64) -> Selection? {
-  size = 2.0 * (F64(@usable.size) / 2.0).pow(fullness)
-  @first_new(Selection { is_chosen: List.filled(@plan.bowls.size, false) }, size)
+  fewest = F64(@fewest_bowls())
+  size = fewest * (F64(@most_bowls()) / fewest).pow(fullness)
+  @first_new(Selection { is_chosen: @required.is_chosen }, size)
 }
 
 // Varies a selection that should chime `shortfall` times as often as it did.
@@ -51,9 +76,9 @@ fn Proposer.first_new(edit self, parent: Selection, size: F64) -> Selection? {
   for attempt in 0..max_attempts {
     wildness = min(F64(attempt) / 50.0, 1.0)
     target = if @rng.chance(wildness) {
-      @rng.between(2, @usable.size)
+      @rng.between(@fewest_bowls(), @most_bowls())
     } else {
-      size.round().to_int_clamped(2, @usable.size)
+      size.round().to_int_clamped(@fewest_bowls(), @most_bowls())
     }
 
     selection = @rebuild(parent, target, wildness)
@@ -66,23 +91,17 @@ fn Proposer.first_new(edit self, parent: Selection, size: F64) -> Selection? {
   none
 }
 
-// Drops some of the parent's bowls, those that clash first, and then adds those that blend.
+// Drops some of the parent's unmarked bowls, those that clash first, and then adds those that
+// blend.
 fn Proposer.rebuild(edit self, parent: Selection, size: Int, wildness: F64) -> Selection {
-  owned = @plan.bowls.size
-  var draft = Draft {
-    is_chosen: List.filled(owned, false),
-    size: 0,
-    cover: 0,
-    affinity: List.filled(owned, 0),
-  }
-
+  var draft = copy @required
   for at in @usable {
     if parent.is_chosen[at] { draft.toggle(@plan, at) }
   }
 
-  most_kept = min(draft.size, size)
+  most_kept = min(draft.size, size) - @required.size
   most_dropped = ((0.3 + 0.7 * wildness) * F64(most_kept)).ceil().to_int_clamped(0, most_kept)
-  kept = most_kept - @rng.between(0, most_dropped)
+  kept = @required.size + most_kept - @rng.between(0, most_dropped)
   while draft.size > kept {
     chosen = @usable.filter(at => draft.is_chosen[at])
     clashing =
@@ -109,6 +128,22 @@ fn Proposer.pick(edit self, candidates: [Size], draft: Draft, sign: F64, wildnes
   })
 
   candidates[try appeals.find_max_by(appeal => appeal)]
+}
+
+fn Draft.of_always_bowls(plan: Plan) -> Draft {
+  owned = plan.bowls.size
+  var draft = Draft {
+    is_chosen: List.filled(owned, false),
+    size: 0,
+    cover: 0,
+    affinity: List.filled(owned, 0),
+  }
+
+  for at, bowl in plan.bowls {
+    if bowl.float == :always { draft.toggle(plan, at) }
+  }
+
+  draft
 }
 
 fn Draft.toggle(edit self, plan: Plan, at: Size) {

@@ -1,4 +1,4 @@
-import ./samples { bowl, chromatic_bowls, plan_with }
+import ./samples { bowl, chromatic_bowls, marked, plan_with }
 
 // Asks for selections until there are no more, by both ways of making them.
 fn every_proposal(plan: Plan, seed: Int) -> List<Selection> {
@@ -24,6 +24,38 @@ test "of a few bowls, each set of two or more that fits is proposed once" (
     .filter(selection => selection.size() >= 2 and fits_in_half_the_pool(plan, selection))
   proposed = every_proposal(plan, seed)
   expect proposed.size == expected.size and Set.of(proposed) == Set.of(expected)
+}
+
+test "of a few marked bowls, each set that fits and follows the marks is proposed once" (
+  bowls: [(u8, Mark?); 5],
+  seed: Int,
+) {
+  plan = plan_with(bowls.map(((size, mark)) => marked(bowl("A4", 4.0 + F64(size) / 4.0), mark)))
+  expected = List
+    .filled_by(32, mask => Selection {
+      is_chosen: List.filled_by(5, at => ((mask >> at) & 1) == 1),
+    })
+    .filter(selection => selection.size() >= 2 and fits_in_half_the_pool(plan, selection))
+    .filter(selection => {
+      floated = selection.bowls(plan.bowls).map(each => each.float)
+      not floated.has(:never)
+        and floated.count(mark => mark == :always) == bowls.count(each => each.1 == :always)
+    })
+
+  proposed = every_proposal(plan, seed)
+  expect proposed.size == expected.size and Set.of(proposed) == Set.of(expected)
+}
+
+test "always bowls may cover exactly half of the pool" {
+  half = [marked(bowl("A4", 50.0), :always), marked(bowl("B4", 50.0), :always)]
+  expect every_proposal(plan_with([bowl("C4", 4.0)] + half), 1)
+    == [Selection { is_chosen: [false, true, true] }]
+  expect not always_bowls_fit(plan_with([marked(bowl("C4", 4.0), :always)] + half))
+}
+
+test "a never bowl doesn't count as company for a large one" {
+  bowls = [marked(bowl("C4", 4.0), :never), bowl("A4", 50.0), bowl("B4", 51.0)]
+  expect Proposer.new(plan_with(bowls), 1) is none
 }
 
 test "there's nothing to propose unless two bowls fit" {

@@ -2,7 +2,7 @@
 import math { tau }
 import ./contacts { Contact, Pair }
 import ./pitch { Pitch }
-import ./plan { Bowl, BowlCentimeters, Plan }
+import ./plan { Bowl, BowlCentimeters, Mark, Plan }
 
 pub const small_plan = """
   \{
@@ -28,6 +28,8 @@ pub fn bowl(pitch: Str, diameter_cm: BowlCentimeters = 15.0) -> Bowl {
     ring_seconds: 0.2,
   }
 }
+
+pub fn marked(given: Bowl, float: Mark?) -> Bowl { Bowl { ..given, float } }
 
 pub fn contact(first: Size, second: Size, sample: Int = 0) -> Contact {
   Contact { sample, pair: Pair { first, second }, speed_um_s: 50_000, x_mm: 0, y_mm: 0 }

@@ -4,9 +4,9 @@ import ./contacts { Contact }
 import ./current { Current }
 import ./drift { fastest_current, simulate_drift }
 import ./plan { Bowl, Plan, has_distinct_names }
-import ./proposals { Proposer }
+import ./proposals { Proposer, always_bowls_fit }
 import ./score { Score, score_of }
-import ./selection { Selection, are_among }
+import ./selection { Selection, are_among, follows_marks }
 import ./timing { Seconds }
 
 // This many trials run side by side, and the next ones learn from them. It doesn't depend on the
@@ -27,6 +27,7 @@ pub data Piece { trials: List<Trial>, best: Size, performance: Performance }
 
 pub table NoPiece | message: Str {
   no_room         | "it takes two bowls that together cover no more than half of the pool"
+  crowded         | "the bowls that are marked always cover more than half of the pool"
   torrent         | "together the pumps drive the water at over 200 cm/s, which is too fast to simulate"
   silence         | "no bowls chimed in any trial, so try stronger pumps, a smaller pool or more --seconds"
 }
@@ -74,12 +75,18 @@ pub fn compose(plan: Plan, settings: Settings) -> Piece uses nothing {
     }
   }
 
+  // Every trial has all of her always bowls, and none of her never bowls.
+  claim if succeeds {
+    every trial in result.trials { follows_marks(trial.selection.is_chosen, plan.bowls) }
+  }
+
   // Its bowls are hers, and none is used twice.
   claim if succeeds { are_among(result.performance.bowls, plan.bowls) }
   claim if succeeds and has_distinct_names(plan.bowls) {
     has_distinct_names(result.performance.bowls)
   }
 
+  if not always_bowls_fit(plan) { fail NoPiece.crowded }
   current = Current.new(plan.pool)
   if current.top_speed() > fastest_current { fail NoPiece.torrent }
 

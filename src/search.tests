@@ -1,5 +1,5 @@
 import ./plan { Pool, Pump }
-import ./samples { bowl, chromatic_bowls, plan_with, small_plan }
+import ./samples { bowl, chromatic_bowls, marked, plan_with, small_plan }
 
 test "the piece is the best of the trials, and has only her bowls, once each" {
   given = plan_with(chromatic_bowls())
@@ -13,6 +13,25 @@ test "the piece is the best of the trials, and has only her bowls, once each" {
   expect piece.performance.bowls.all(chosen => given.bowls.has(chosen))
   expect Set.of(piece.performance.bowls.map(chosen => chosen.name)).size
     == piece.performance.bowls.size
+}
+
+test "every trial has her always bowls and none of her never bowls, however they clash" {
+  var given = plan_with(chromatic_bowls())
+  for at in [0, 1, 6] { given.bowls[at].float = :always }
+  for at in [4, 7, 12, 23] { given.bowls[at].float = :never }
+  piece = compose(given, Settings { seconds: 5, trials: 20, seed: each(1, 2) })
+  expect Set.of(piece.trials.map(trial => trial.selection)).size == 20
+  for trial in piece.trials {
+    expect [0, 1, 6].all(at => trial.selection.is_chosen[at])
+    expect not [4, 7, 12, 23].any(at => trial.selection.is_chosen[at])
+  }
+}
+
+test "one always bowl is blamed if it covers over half of the pool, and not if it's just alone" {
+  settings = Settings { seconds: 5, trials: 3, seed: 1 }
+  others = [bowl("C4"), bowl("G4")]
+  expect compose(plan_with([marked(bowl("A4", 71.0), :always)] + others), settings) fails :crowded
+  expect compose(plan_with([marked(bowl("A4", 70.0), :always)] + others), settings) fails :no_room
 }
 
 test "four bowls have only eleven selections to try" {

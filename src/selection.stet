@@ -12,6 +12,13 @@ pub spec fn are_among(bowls: [Bowl], owned: [Bowl]) -> Bool {
   }
 }
 
+// Whether the flags take in all of her always bowls, and none of her never bowls.
+pub spec fn follows_marks(is_chosen: [Bool], owned: [Bowl]) -> Bool {
+  is_chosen.size == owned.size and every at, bowl in owned {
+    if bowl.float is some(mark) { is_chosen[at] == (mark is :always) }
+  }
+}
+
 // Returns the chosen bowls, in the plan's order.
 pub fn Selection.bowls(self, owned: [Bowl]) -> List<Bowl> {
   require @is_chosen.size == owned.size
