@@ -1,6 +1,7 @@
 import cli
 import io
 import system
+import ./chosen
 import ./output
 import ./plan { BadPlan }
 import ./report
@@ -10,7 +11,7 @@ import ./timing { Seconds }
 // Chooses which bowls to float in a pool, and renders how they chime.
 data Options {
   plan: cli.File,           // a JSON file with the pool, the bowls and your wish
-  out: cli.File,            // the folder for the sound, the log and the picture
+  out: cli.File,            // the folder for the sound, the log, the picture and the chosen set
   seconds: Seconds = 120,   // how long the bowls drift in each trial
   trials: TrialCount = 96,  // how many selections to try, at most
   seed: Int = 1,            // another seed gives other eddies and other selections
@@ -26,12 +27,22 @@ fn run(plan_file: Path, folder: Path, settings: Settings) {
   }
 
   // What's saved and reported is what that search found. So nothing is saved if it fails.
-  claim before output.save(_, saved_plan, performance, seconds) {
+  claim before output.save(_, saved_plan, performance, seconds, _) {
     any search.compose(searched, _) returned found {
       identical(saved_plan, searched)
         and identical(performance, found.performance)
         and seconds == settings.seconds
     }
+  }
+
+  // The set that's kept is the best trial's, and it's marked in the plan that was searched.
+  claim before output.save(_, _, _, _, kept) {
+    last chosen.marked_plan returned marked and kept == marked
+  }
+
+  claim before chosen.marked_plan(marked_text, selection) {
+    last plan.parse(marked_text) returned _
+      and any search.compose returned found { selection == found.trials[found.best].selection }
   }
 
   claim before report.summary(reported_plan, reported, seconds) {
@@ -42,7 +53,8 @@ fn run(plan_file: Path, folder: Path, settings: Settings) {
     }
   }
 
-  given = plan.parse(io.read_text(plan_file))
+  plan_text = io.read_text(plan_file)
+  given = plan.parse(plan_text)
 
   // The trials can take a while, so find out first whether there's anywhere to save the result.
   io.make_folders(folder)
@@ -51,7 +63,8 @@ fn run(plan_file: Path, folder: Path, settings: Settings) {
   }
 
   piece = search.compose(given, settings)
-  output.save(folder, given, piece.performance, settings.seconds)
+  chosen_set = chosen.marked_plan(plan_text, piece.trials[piece.best].selection)
+  output.save(folder, given, piece.performance, settings.seconds, chosen_set)
   Console.print(report.summary(given, piece, settings.seconds))
 }
 

@@ -6,14 +6,18 @@ import server/scenarios {
   CommandResult, check_concurrent, read_file, read_file_bytes, run_command, write_file,
 }
 import ./plan { Bowl, Plan }
-import ./samples { channel_of, chromatic_bowls, plan_with, small_plan, strength }
+import ./samples { channel_of, chromatic_bowls, marked, plan_with, small_plan, strength }
 import ./voice { Voice }
 
 fn with_tool(scene: fn()) {
   scenarios.run(
     main,
     autostart: false,
-    files: [("plan.json", small_plan), ("empty.json", "\{}")],
+    files: [
+      ("plan.json", small_plan),
+      ("no_tea.json", small_plan.replace(`"A#5"`, `"A#5", "float": "never"`)),
+      ("empty.json", "\{}"),
+    ],
     scene,
   )
 }
@@ -48,6 +52,11 @@ test "a plan that's missing or wrong is refused" with scenarios {
 // Returns the saved sound and log.
 fn saved(folder: Str) -> (List<u8>?, Text?) {
   (read_file_bytes("{folder}/chimes.wav"), read_file("{folder}/contacts.csv"))
+}
+
+fn saved_with_set(folder: Str) -> (List<u8>?, Text?, Text?) {
+  (sound, log) = saved(folder)
+  (sound, log, read_file("{folder}/chosen.json"))
 }
 
 test "the saved sound has the logged chimes, and nothing else" with scenarios {
@@ -196,9 +205,27 @@ test "the same options give the same piece, and another seed gives another" with
   })
 }
 
+test "the kept set is the printed one, and running it gives the same sound and log" with scenarios {
+  with_tool(() => {
+    given = write_busy_plan(1.2)
+    options = "--seconds 6 --seed {each(1, 2)}"
+    printed = run_command("busy.json -o out --trials 11 {options}").stdout
+    listed =
+      printed.lines().filter(line => line.contains(" cm ")).map(line => line.words().list()[0])
+    kept = plan.parse(read_file("out/chosen.json") else panic("it was saved"))
+    bowls =
+      given.bowls.map(bowl => marked(bowl, if listed.has(bowl.name) { :always } else { :never }))
+    expect kept == Plan { ..given, bowls }
+
+    again = run_command("out/chosen.json -o again {options}")
+    expect again.exit_code == 0 and again.stdout.lines()[2] == ""
+    expect saved_with_set("again") == saved_with_set("out")
+  })
+}
+
 test "the output doesn't replace the plan" with scenarios {
   with_tool(() => {
-    name = each("contacts.csv", "chimes.wav", "pool.svg", ".bowls-drafts/plan.json")
+    name = each("contacts.csv", "chimes.wav", "pool.svg", "chosen.json", ".bowls-drafts/plan.json")
     write_file(name, small_plan)
     expect run_command("{name} -o .") == CommandResult {
       exit_code: 2,
@@ -209,23 +236,25 @@ test "the output doesn't replace the plan" with scenarios {
   })
 }
 
-fn short_run(seed: Int) -> Text { "plan.json -o out --seconds 5 --trials 1 --seed {seed}" }
+// These two differ in their sound, their log and their set.
+const older_run = "plan.json -o out --seconds 5 --trials 1 --seed 1"
+const newer_run = "no_tea.json -o out --seconds 5 --trials 1 --seed 2"
 
 test "two runs into one folder leave the files of one of them" with scenarios {
-  with_tool(() => check_concurrent(short_run(1), short_run(2)))
+  with_tool(() => check_concurrent(older_run, newer_run))
 }
 
-test "a run that can't save leaves no log beside the wrong sound" with scenarios {
+test "a run that can't save leaves no log beside the wrong sound or set" with scenarios {
   with_tool(() => {
-    expect run_command(short_run(2)).exit_code == 0
-    newer = saved("out")
-    expect run_command(short_run(1)).exit_code == 0
-    older = saved("out")
+    expect run_command(newer_run).exit_code == 0
+    newer = saved_with_set("out")
+    expect run_command(older_run).exit_code == 0
+    older = saved_with_set("out")
 
     scenarios.set_disk_fault(:error_after(each(0..20)), optional: true)
-    exit_code = run_command(short_run(2)).exit_code
+    exit_code = run_command(newer_run).exit_code
     scenarios.set_disk_fault(:ok)
-    left = saved("out")
+    left = saved_with_set("out")
     expect if exit_code == 0 {
       left == newer
     } else {
@@ -236,27 +265,27 @@ test "a run that can't save leaves no log beside the wrong sound" with scenarios
 
 test "a run that finds the disk full leaves the last piece alone" with scenarios {
   with_tool(() => {
-    expect run_command(short_run(1)).exit_code == 0
-    older = saved("out")
+    expect run_command(older_run).exit_code == 0
+    older = saved_with_set("out")
 
     scenarios.set_disk_fault(:full)
-    expect run_command(short_run(2)).exit_code == 2
+    expect run_command(newer_run).exit_code == 2
     scenarios.set_disk_fault(:ok)
-    expect saved("out").1 == older.1 and saved("out").0 == older.0
+    expect saved_with_set("out") == older
   })
 }
 
-test "a kill or a power cut leaves no log beside the wrong sound" with scenarios {
+test "a kill or a power cut leaves no log beside the wrong sound or set" with scenarios {
   with_tool(() => {
-    expect run_command(short_run(2)).exit_code == 0
-    newer = saved("out")
-    expect run_command(short_run(1)).exit_code == 0
-    older = saved("out")
-    expect older.0 != newer.0 and older.1 != newer.1
+    expect run_command(newer_run).exit_code == 0
+    newer = saved_with_set("out")
+    expect run_command(older_run).exit_code == 0
+    older = saved_with_set("out")
+    expect older.0 != newer.0 and older.1 != newer.1 and older.2 != newer.2
 
-    exit_code = simulate(() => run_command(short_run(2)).exit_code)
+    exit_code = simulate(() => run_command(newer_run).exit_code)
     scenarios.power_loss()
-    left = saved("out")
+    left = saved_with_set("out")
     expect if exit_code == 0 {
       left == newer
     } else {
@@ -264,17 +293,17 @@ test "a kill or a power cut leaves no log beside the wrong sound" with scenarios
     }
 
     // Whatever was left, the next run replaces it.
-    expect run_command(short_run(2)).exit_code == 0 and saved("out") == newer
+    expect run_command(newer_run).exit_code == 0 and saved_with_set("out") == newer
   })
 }
 
 test "a run in which nothing chimes leaves the last piece alone" with scenarios {
   with_tool(() => {
-    expect run_command(short_run(1)).exit_code == 0
-    (sound_and_log, picture) = (saved("out"), read_file("out/pool.svg"))
+    expect run_command(older_run).exit_code == 0
+    (older, picture) = (saved_with_set("out"), read_file("out/pool.svg"))
     write_file("still.json", small_plan.replace("30", "0"))
     expect run_command("still.json -o out --seconds 2").exit_code == 1
-    expect saved("out") == sound_and_log and read_file("out/pool.svg") == picture
+    expect saved_with_set("out") == older and read_file("out/pool.svg") == picture
   })
 }
 

@@ -10,12 +10,13 @@ import ./wav
 
 const sound_name = "chimes.wav"
 const picture_name = "pool.svg"
+const chosen_name = "chosen.json"
 const log_name = "contacts.csv"
 
 // In the order that they're put in place.
-const names: List<Text> = [sound_name, picture_name, log_name]
+const names: List<Text> = [sound_name, picture_name, chosen_name, log_name]
 
-// The new files wait in this folder until all three are whole.
+// The new files wait in this folder until all four are whole.
 const drafts_name = ".bowls-drafts"
 
 pub fn would_replace(folder: Path, file: Path) -> Bool {
@@ -23,7 +24,8 @@ pub fn would_replace(folder: Path, file: Path) -> Bool {
     or io.is_within(file, "{folder}/{drafts_name}")
 }
 
-pub fn save(folder: Path, plan: Plan, performance: Performance, seconds: Seconds) {
+// `chosen` is the text of her plan, with the performance's bowls marked.
+pub fn save(folder: Path, plan: Plan, performance: Performance, seconds: Seconds, chosen: Str) {
   // The sound is mixed from this performance, in a pool of the plan's size.
   claim before Mix.new(mixed_bowls, mixed_log, radius, length) {
     identical(mixed_bowls, performance.bowls)
@@ -62,12 +64,13 @@ pub fn save(folder: Path, plan: Plan, performance: Performance, seconds: Seconds
     drawing = picture.draw(plan, performance, seconds).text()
     io.stage_with("{folder}/{sound_name}", "{drafts}/{sound_name}", add => wav.write(mix, add))
     io.stage("{folder}/{picture_name}", drawing, "{drafts}/{picture_name}")
+    io.stage("{folder}/{chosen_name}", chosen, "{drafts}/{chosen_name}")
     io.stage_with("{folder}/{log_name}", "{drafts}/{log_name}", add => {
       contact_log.write(bowls, log, add)
     })
 
     // The old log goes first and the new one comes last. So however a run ends, and whatever runs
-    // beside it, a log is never left with another piece's sound.
+    // beside it, a log is never left with another piece's sound or set.
     io.remove("{folder}/{log_name}")
     for name in names { io.rename("{drafts}/{name}", "{folder}/{name}") }
   } catch e {
