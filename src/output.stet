@@ -50,7 +50,7 @@ pub fn save(folder: Path, plan: Plan, performance: Performance, seconds: Seconds
     is_durable and wav.write returned _ and picture.draw returned _ and contact_log.write returned _
   }
 
-  Performance { bowls, log, .. } = performance
+  Performance { bowls, log } = performance
   mix = Mix.new(bowls, log, plan.pool.radius(), seconds)
 
   _lock = io.lock("{folder}/")

@@ -1,7 +1,6 @@
 import file_details
 import system { FakeDisk }
 import ./samples { bowl, contact, plan_with }
-import ./score
 
 with Fs, Disk, FileInfo, FileControl = FakeDisk.new()
 
@@ -9,9 +8,8 @@ with Fs, Disk, FileInfo, FileControl = FakeDisk.new()
 fn save_chime_at(sample: Int) {
   given = plan_with([bowl("C4"), bowl("G4")])
   log = [contact(0, 1, sample)]
-  earned = score.score_of(log, given.bowls, given.wish, 1)
   io.make_folders("out")
-  save("out", given, Performance { bowls: given.bowls, log, score: earned }, 1, "set {sample}")
+  save("out", given, Performance { bowls: given.bowls, log }, 1, "set {sample}")
 }
 
 test "however much room the disk has, a save replaces the whole piece or none of it" {

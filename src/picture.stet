@@ -88,7 +88,7 @@ fn spot(plan: Plan, bowls: [Bowl], contact: Contact) -> Html {
 
 // Each chime is a stroke between its two pitches, on a grid of whole octaves.
 fn timeline(plan: Plan, performance: Performance, seconds: Seconds) -> Html {
-  Performance { bowls, log, .. } = performance
+  Performance { bowls, log } = performance
   cents = bowls.map(bowl => Int(bowl.pitch.cents))
   lowest = (cents.min() else panic("a performance has bowls")) / 1200 * 1200
   highest = ((cents.max() else panic("a performance has bowls")) + 1).round_up(1200)

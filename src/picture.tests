@@ -1,15 +1,8 @@
 import ./samples { bowl, contact, plan_with }
-import ./score
 
 fn drawing_of(log: [Contact]) -> Text {
   given = plan_with([bowl("C4"), bowl("G4"), bowl("F#4")])
-  performance = Performance {
-    bowls: given.bowls,
-    log,
-    score: score.score_of(log, given.bowls, given.wish, 10),
-  }
-
-  draw(given, performance, 10).text()
+  draw(given, Performance { bowls: given.bowls, log }, 10).text()
 }
 
 test "a pump is drawn at its place, with y going up the page" {

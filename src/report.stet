@@ -8,10 +8,11 @@ import ./timing { Seconds }
 
 pub fn summary(plan: Plan, piece: Piece, seconds: Seconds) -> Text uses nothing {
   best = piece.performance
-  chimes = rate(best.score.chimes, seconds)
+  winner = piece.trials[piece.best]
+  chimes = rate(winner.score.chimes, seconds)
   """
     {trial_table(piece, seconds)}
-    Trial {piece.best + 1} is the best, with a score of {percent(best.score.total)} out of 100.
+    Trial {piece.best + 1} is the best, with a score of {percent(winner.score.total)} out of 100.
     It chimes {chimes} times a minute, and you asked for {plan.wish.chimes_per_minute}.
 
     Float these {best.bowls.size} of your {plan.bowls.size} bowls:

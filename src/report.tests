@@ -1,21 +1,27 @@
+import ./contacts { Contact }
 import ./samples { bowl, contact, plan_with }
 import ./search { Trial }
 import ./selection { Selection }
+import ./takes { Take }
+
+// Each log is a take of 6 s, and the seeds count up from 7.
+fn trial_of(given: Plan, is_chosen: [Bool], logs: [List<Contact>]) -> Trial {
+  selection = Selection { is_chosen }
+  bowls = selection.bowls(given.bowls)
+  takes = List.filled_by(logs.size, at => Take.of(logs[at], 7 + at, bowls, given.wish))
+  Trial { selection, takes, score: score.score_of(takes, given.wish, 6) }
+}
 
 test "the summary gives the trials, the bowls and the intervals" {
   given = plan_with([bowl("C4"), bowl("G4"), bowl("F#4+5", 9.5), bowl("A4")])
   bowls = given.bowls[..3]
   log = [contact(0, 1), contact(0, 1), contact(0, 2)]
-  earned = score.score_of(log, bowls, given.wish, 6)
   trials = [
-    Trial {
-      selection: Selection { is_chosen: [true, false, false, true] },
-      score: score.score_of([], [], given.wish, 6),
-    },
-    Trial { selection: Selection { is_chosen: [true, true, true, false] }, score: earned },
+    trial_of(given, [true, false, false, true], [[]]),
+    trial_of(given, [true, true, true, false], [log]),
   ]
 
-  piece = Piece { trials, best: 1, performance: Performance { bowls, log, score: earned } }
+  piece = Piece { trials, best: 1, performance: Performance { bowls, log } }
   expect summary(given, piece, 6) == """
     trial  bowls  chimes/min  density  harmony  score
         1      2         0.0      0.0      0.0    0.0

@@ -7,6 +7,7 @@ import ./plan { Bowl, Plan, has_distinct_names }
 import ./proposals { Proposer, always_bowls_fit }
 import ./score { Score, score_of }
 import ./selection { Selection, are_among, follows_marks }
+import ./takes { Take }
 import ./timing { Seconds }
 
 // This many trials run side by side, and the next ones learn from them. It doesn't depend on the
@@ -17,10 +18,10 @@ pub type TrialCount = Int where 1 <= it
 
 pub data Settings { seconds: Seconds, trials: TrialCount, seed: Int }
 
-pub data Trial { selection: Selection, score: Score }
+pub data Trial { selection: Selection, takes: List<Take>, score: Score }
 
-// What happens when one selection is floated. The log's pairs are positions in `bowls`.
-pub data Performance { bowls: List<Bowl>, log: List<Contact>, score: Score }
+// What happens in one take. The log's pairs are positions in `bowls`.
+pub data Performance { bowls: List<Bowl>, log: List<Contact> }
 
 // `performance` is that of the trial at `best`.
 pub data Piece { trials: List<Trial>, best: Size, performance: Performance }
@@ -34,14 +35,18 @@ pub table NoPiece | message: Str {
 
 // Neither this nor what renders a piece may use a port, so the same input gives the same piece.
 pub fn compose(plan: Plan, settings: Settings) -> Piece uses nothing {
-  // The performance has the best trial's score, and no trial scored more.
+  // No trial scored more than the best one.
   claim if succeeds {
-    result.best < result.trials.size
-      and result.trials[result.best].score == result.performance.score
+    result.best < result.trials.size and every trial in result.trials {
+      trial.score.total <= result.trials[result.best].score.total
+    }
   }
 
+  // Each trial's takes are drifts of its own bowls in her pool, and they earn its score.
   claim if succeeds {
-    every trial in result.trials { trial.score.total <= result.performance.score.total }
+    every trial in result.trials {
+      trial == run_trial(plan, Current.new(plan.pool), settings, trial.selection)
+    }
   }
 
   // Every trial that was run is among those, and the only other drift is the best one's replay.
@@ -56,15 +61,14 @@ pub fn compose(plan: Plan, settings: Settings) -> Piece uses nothing {
   claim if succeeds { result.trials.size <= settings.trials }
   claim before Proposer.new(given, seed) { identical(given, plan) and seed == settings.seed }
 
-  // The performance is a drift of the best trial's bowls in her pool, and its log earns its score.
+  // The performance is a drift of the best trial's bowls in her pool.
   claim if succeeds {
     identical(result.performance.bowls, result.trials[result.best].selection.bowls(plan.bowls))
   }
 
   claim if succeeds {
-    Performance { bowls, log, score } = result.performance
+    Performance { bowls, log } = result.performance
     log == simulate_drift(Current.new(plan.pool), bowls, settings.seconds, settings.seed)
-      and score == score_of(log, bowls, plan.wish, settings.seconds)
   }
 
   // A piece is never silent, and there's always one if any trial chimed.
@@ -100,29 +104,33 @@ spec fn are_kept(tried: [Trial], kept: [Trial]) -> Bool {
   every trial in tried { kept.has(trial) }
 }
 
-// Keeping every trial's log could take gigabytes, and drifting again gives the same one.
+// The trials keep no logs, and drifting again gives the same one.
 fn replay(plan: Plan, current: Current, settings: Settings, trial: Trial) -> Performance {
-  perform(plan, current, settings, trial.selection)
+  bowls = trial.selection.bowls(plan.bowls)
+  Performance { bowls, log: simulate_drift(current, bowls, settings.seconds, settings.seed) }
 }
 
 // The earliest trial wins a tie.
 fn best_of(trials: [Trial]) -> Size? { trials.find_max_by(trial => trial.score.total) }
 
-fn perform(plan: Plan, current: Current, settings: Settings, selection: Selection) -> Performance {
-  claim result.score == score_of(result.log, result.bowls, plan.wish, settings.seconds)
+fn run_trial(plan: Plan, current: Current, settings: Settings, selection: Selection) -> Trial {
+  claim result.selection == selection
+  claim result.score == score_of(result.takes, plan.wish, settings.seconds)
+  claim every each in result.takes {
+    floated = selection.bowls(plan.bowls)
+    heard = simulate_drift(current, floated, settings.seconds, settings.seed)
+    each == Take.of(heard, settings.seed, floated, plan.wish)
+  }
 
   bowls = selection.bowls(plan.bowls)
   log = simulate_drift(current, bowls, settings.seconds, settings.seed)
-  score = score_of(log, bowls, plan.wish, settings.seconds)
-  Performance { bowls, log, score }
+  takes: List<Take> = [Take.of(log, settings.seed, bowls, plan.wish)]
+  Trial { selection, takes, score: score_of(takes, plan.wish, settings.seconds) }
 }
 
 // Runs fewer trials than the settings ask for only if it finds no new selection to try.
 fn run_trials(plan: Plan, current: Current, settings: Settings) -> List<Trial> {
-  claim every trial in result {
-    trial.score == perform(plan, current, settings, trial.selection).score
-  }
-
+  claim every trial in result { trial == run_trial(plan, current, settings, trial.selection) }
   claim every run_round(_, _, _, _) returned tried { are_kept(tried, result) }
   claim result.size <= settings.trials
 
@@ -142,15 +150,11 @@ fn run_trials(plan: Plan, current: Current, settings: Settings) -> List<Trial> {
 // A proof can't count the calls in a parallel loop, so the claims count this function's instead.
 // Keep it to that one loop.
 fn run_round(plan: Plan, current: Current, settings: Settings, round: [Selection]) -> List<Trial> {
-  // Each selection gives a trial, with the score of its own drift.
-  claim result.size == round.size and every at, selection in round {
-    result[at].selection == selection
-      and result[at].score == perform(plan, current, settings, selection).score
-  }
+  // Each selection gives its own trial.
+  claim result.size == round.size
+    and every at, selection in round { result[at] == run_trial(plan, current, settings, selection) }
 
-  parallel.map(round, selection => {
-    Trial { selection, score: perform(plan, current, settings, selection).score }
-  })
+  parallel.map(round, selection => run_trial(plan, current, settings, selection))
 }
 
 // The first round tries sizes from small to large. Each later one varies the best trials so far.

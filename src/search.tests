@@ -8,7 +8,8 @@ test "the piece is the best of the trials, and has only her bowls, once each" {
   expect piece.trials.size == settings.trials
   expect Set.of(piece.trials.map(trial => trial.selection)).size == settings.trials
 
-  earned = score_of(piece.performance.log, piece.performance.bowls, given.wish, 10)
+  Performance { bowls, log } = piece.performance
+  earned = score_of([Take.of(log, settings.seed, bowls, given.wish)], given.wish, 10)
   expect piece.trials.all(trial => trial.score.total <= earned.total)
   expect piece.performance.bowls.all(chosen => given.bowls.has(chosen))
   expect Set.of(piece.performance.bowls.map(chosen => chosen.name)).size
@@ -43,13 +44,14 @@ test "the search comes near to the wish, whether it's sparse or busy" {
   var given = plan_with(chromatic_bowls())
   given.wish.chimes_per_minute = each(12, 90)
   piece = compose(given, Settings { seconds: 30, trials: 24, seed: 1 })
-  score = piece.performance.score
+  score = piece.trials[piece.best].score
   expect score.density >= 800_000 and score.harmony >= 700_000
 }
 
 test "the earliest trial wins a tie" {
   trials = [1, 5, 5, 2].map(total => Trial {
     selection: Selection { is_chosen: [] },
+    takes: [],
     score: Score { chimes: 1, density: total, harmony: 0, total },
   })
 
