@@ -5,17 +5,18 @@ import ./chosen
 import ./output
 import ./plan { BadPlan }
 import ./report
-import ./search { NoPiece, Settings, TrialCount }
+import ./search { NoPiece, Settings, TakeCount, TrialCount, has_seeds_for }
 import ./timing { Seconds }
 
 // Chooses which bowls to float in a pool, and renders how they chime.
 data Options {
   plan: cli.File,           // a JSON file with the pool, the bowls and your wish
   out: cli.File,            // the folder for the sound, the log, the picture and the chosen set
-  seconds: Seconds = 120,   // how long the bowls drift in each trial
+  seconds: Seconds = 120,   // how long the bowls drift in each take
   trials: TrialCount = 96,  // how many selections to try, at most
+  takes: TakeCount = 1,     // how many times each selection drifts, with seeds that count up
   seed: Int = 1,            // another seed gives other eddies and other selections
-}
+} where has_seeds_for(takes, seed), "--seed is too large for that many takes"
 
 Options is cli.Cli { plan as "PLAN", out as "-o --out FOLDER" }
 
@@ -76,12 +77,21 @@ fn main() -> u8 {
   // The search gets the options that she gave.
   claim before run(_, _, used) {
     any cli.read<Options> returned given {
-      used.seconds == given.seconds and used.trials == given.trials and used.seed == given.seed
+      used.seconds == given.seconds
+        and used.trials == given.trials
+        and used.takes == given.takes
+        and used.seed == given.seed
     }
   }
 
   options = cli.read<Options>("bowls") catch e { return cli.report(e) }
-  settings = Settings { seconds: options.seconds, trials: options.trials, seed: options.seed }
+  settings = Settings {
+    seconds: options.seconds,
+    trials: options.trials,
+    takes: options.takes,
+    seed: options.seed,
+  }
+
   run(options.plan.path(), options.out.path(), settings) catch failure {
     return match failure {
       NoPiece(reason) => report_error(1, reason.message)

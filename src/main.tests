@@ -49,6 +49,32 @@ test "a plan that's missing or wrong is refused" with scenarios {
   })
 }
 
+test "there can be 1 to 100 takes, if the last one's seed isn't too large" with scenarios {
+  with_tool(() => {
+    (options, error) = each(
+      ("--takes 0", "--takes must be 1 to 100"),
+      ("--takes 101", "--takes must be 1 to 100"),
+      ("--takes 2 --seed 9223372036854775807", "--seed is too large for that many takes"),
+      ("--takes 100 --seed 9223372036854775709", "--seed is too large for that many takes"),
+    )
+
+    expect run_command("plan.json -o out {options}")
+      == CommandResult { exit_code: 2, stderr: "bowls: {error} (see --help)\n" }
+  })
+}
+
+test "the seeds can run up to the largest number, or up from the smallest" with scenarios {
+  with_tool(() => {
+    options = each(
+      "--takes 1 --seed 9223372036854775807",
+      "--takes 100 --seed 9223372036854775708",
+      "--takes 2 --seed -9223372036854775808",
+    )
+
+    expect run_command("plan.json -o out --seconds 15 --trials 1 {options}").exit_code == 0
+  })
+}
+
 // Returns the saved sound and log.
 fn saved(folder: Str) -> (List<u8>?, Text?) {
   (read_file_bytes("{folder}/chimes.wav"), read_file("{folder}/contacts.csv"))

@@ -3,13 +3,13 @@ import unicode
 import ./harmony { Interval }
 import ./plan { Plan }
 import ./score { Share }
-import ./search { Performance, Piece }
+import ./search { Performance, Piece, Trial }
 import ./timing { Seconds }
 
 pub fn summary(plan: Plan, piece: Piece, seconds: Seconds) -> Text uses nothing {
   best = piece.performance
   winner = piece.trials[piece.best]
-  chimes = rate(winner.score.chimes, seconds)
+  chimes = trial_rate(winner, seconds)
   """
     {trial_table(piece, seconds)}
     Trial {piece.best + 1} is the best, with a score of {percent(winner.score.total)} out of 100.
@@ -24,7 +24,11 @@ pub fn summary(plan: Plan, piece: Piece, seconds: Seconds) -> Text uses nothing 
 
 fn percent(share: Share) -> Text { (100.0 * F64(share) / F64(score.whole)).to_fixed(1) }
 
-fn rate(chimes: Size, seconds: Seconds) -> Text { (F64(chimes) * 60.0 / F64(seconds)).to_fixed(1) }
+fn rate(chimes: Size, seconds: Int) -> Text { (F64(chimes) * 60.0 / F64(seconds)).to_fixed(1) }
+
+fn trial_rate(trial: Trial, seconds: Seconds) -> Text {
+  rate(trial.score.chimes, seconds * trial.takes.size)
+}
 
 fn trial_table(piece: Piece, seconds: Seconds) -> Text {
   var rows: List<List<Text>> = [["trial", "bowls", "chimes/min", "density", "harmony", "score"]]
@@ -32,7 +36,7 @@ fn trial_table(piece: Piece, seconds: Seconds) -> Text {
     rows.push([
       "{at + 1}",
       "{trial.selection.size()}",
-      rate(trial.score.chimes, seconds),
+      trial_rate(trial, seconds),
       percent(trial.score.density),
       percent(trial.score.harmony),
       percent(trial.score.total),

@@ -1,6 +1,5 @@
 import ./contacts { Contact }
 import ./samples { bowl, contact, plan_with }
-import ./search { Trial }
 import ./selection { Selection }
 import ./takes { Take }
 
@@ -21,7 +20,7 @@ test "the summary gives the trials, the bowls and the intervals" {
     trial_of(given, [true, true, true, false], [log]),
   ]
 
-  piece = Piece { trials, best: 1, performance: Performance { bowls, log } }
+  piece = Piece { trials, best: 1, saved_take: 0, performance: Performance { bowls, log } }
   expect summary(given, piece, 6) == """
     trial  bowls  chimes/min  density  harmony  score
         1      2         0.0      0.0      0.0    0.0

@@ -7,7 +7,7 @@ import ./plan { Bowl, Plan, has_distinct_names }
 import ./proposals { Proposer, always_bowls_fit }
 import ./score { Score, score_of }
 import ./selection { Selection, are_among, follows_marks }
-import ./takes { Take }
+import ./takes { Take, is_most_typical, most_typical }
 import ./timing { Seconds }
 
 // This many trials run side by side, and the next ones learn from them. It doesn't depend on the
@@ -15,16 +15,23 @@ import ./timing { Seconds }
 const round_size = 8
 
 pub type TrialCount = Int where 1 <= it
+pub type TakeCount = Int where 1 <= it <= 100
 
-pub data Settings { seconds: Seconds, trials: TrialCount, seed: Int }
+// `seconds` is the length of each take, and `seed` is the first take's.
+pub data Settings { seconds: Seconds, trials: TrialCount, takes: TakeCount = 1, seed: Int }
+  where has_seeds_for(takes, seed)
+
+pub fn has_seeds_for(takes: TakeCount, first_seed: Int) -> Bool {
+  first_seed <= Int.max_value() - (takes - 1)
+}
 
 pub data Trial { selection: Selection, takes: List<Take>, score: Score }
 
 // What happens in one take. The log's pairs are positions in `bowls`.
 pub data Performance { bowls: List<Bowl>, log: List<Contact> }
 
-// `performance` is that of the trial at `best`.
-pub data Piece { trials: List<Trial>, best: Size, performance: Performance }
+// `performance` is the take at `saved_take` of the trial at `best`.
+pub data Piece { trials: List<Trial>, best: Size, saved_take: Size, performance: Performance }
 
 pub table NoPiece | message: Str {
   no_room         | "it takes two bowls that together cover no more than half of the pool"
@@ -49,7 +56,7 @@ pub fn compose(plan: Plan, settings: Settings) -> Piece uses nothing {
     }
   }
 
-  // Every trial that was run is among those, and the only other drift is the best one's replay.
+  // Every trial that was run is among those, and the only other drift is the saved take's replay.
   claim if succeeds {
     every run_round(_, _, _, _) returned tried { are_kept(tried, result.trials) }
   }
@@ -61,21 +68,29 @@ pub fn compose(plan: Plan, settings: Settings) -> Piece uses nothing {
   claim if succeeds { result.trials.size <= settings.trials }
   claim before Proposer.new(given, seed) { identical(given, plan) and seed == settings.seed }
 
-  // The performance is a drift of the best trial's bowls in her pool.
+  // The performance is the best trial's most typical take.
+  claim if succeeds {
+    is_most_typical(result.trials[result.best].takes, result.saved_take)
+  }
+
   claim if succeeds {
     identical(result.performance.bowls, result.trials[result.best].selection.bowls(plan.bowls))
   }
 
   claim if succeeds {
     Performance { bowls, log } = result.performance
-    log == simulate_drift(Current.new(plan.pool), bowls, settings.seconds, settings.seed)
+    seed = result.trials[result.best].takes[result.saved_take].seed
+    seed == settings.seed + result.saved_take
+      and log == simulate_drift(Current.new(plan.pool), bowls, settings.seconds, seed)
   }
 
-  // A piece is never silent, and there's always one if any trial chimed.
+  // A piece is never silent, and there's always one if any take of any trial chimed.
   claim if succeeds { not result.performance.log.is_empty() }
   claim if fails {
     every run_round(_, _, _, _) returned tried {
-      every trial in tried { trial.score.chimes == 0 }
+      every trial in tried {
+        every each in trial.takes { each.chimes == 0 }
+      }
     }
   }
 
@@ -96,8 +111,9 @@ pub fn compose(plan: Plan, settings: Settings) -> Piece uses nothing {
 
   trials = run_trials(plan, current, settings)
   best = best_of(trials) else fail NoPiece.no_room
-  if trials[best].score.chimes == 0 { fail NoPiece.silence }
-  Piece { trials, best, performance: replay(plan, current, settings, trials[best]) }
+  saved_take = most_typical(trials[best].takes) else fail NoPiece.silence
+  performance = replay(plan, current, settings, trials[best], saved_take)
+  Piece { trials, best, saved_take, performance }
 }
 
 spec fn are_kept(tried: [Trial], kept: [Trial]) -> Bool {
@@ -105,9 +121,9 @@ spec fn are_kept(tried: [Trial], kept: [Trial]) -> Bool {
 }
 
 // The trials keep no logs, and drifting again gives the same one.
-fn replay(plan: Plan, current: Current, settings: Settings, trial: Trial) -> Performance {
+fn replay(plan: Plan, current: Current, settings: Settings, trial: Trial, at: Size) -> Performance {
   bowls = trial.selection.bowls(plan.bowls)
-  Performance { bowls, log: simulate_drift(current, bowls, settings.seconds, settings.seed) }
+  Performance { bowls, log: simulate_drift(current, bowls, settings.seconds, trial.takes[at].seed) }
 }
 
 // The earliest trial wins a tie.
@@ -116,15 +132,18 @@ fn best_of(trials: [Trial]) -> Size? { trials.find_max_by(trial => trial.score.t
 fn run_trial(plan: Plan, current: Current, settings: Settings, selection: Selection) -> Trial {
   claim result.selection == selection
   claim result.score == score_of(result.takes, plan.wish, settings.seconds)
-  claim every each in result.takes {
+  claim result.takes.size == settings.takes and every at, each in result.takes {
     floated = selection.bowls(plan.bowls)
-    heard = simulate_drift(current, floated, settings.seconds, settings.seed)
-    each == Take.of(heard, settings.seed, floated, plan.wish)
+    heard = simulate_drift(current, floated, settings.seconds, settings.seed + at)
+    each == Take.of(heard, settings.seed + at, floated, plan.wish)
   }
 
   bowls = selection.bowls(plan.bowls)
-  log = simulate_drift(current, bowls, settings.seconds, settings.seed)
-  takes: List<Take> = [Take.of(log, settings.seed, bowls, plan.wish)]
+  takes = parallel.filled_by(settings.takes, at => {
+    seed = settings.seed + at
+    Take.of(simulate_drift(current, bowls, settings.seconds, seed), seed, bowls, plan.wish)
+  })
+
   Trial { selection, takes, score: score_of(takes, plan.wish, settings.seconds) }
 }
 
@@ -136,7 +155,7 @@ fn run_trials(plan: Plan, current: Current, settings: Settings) -> List<Trial> {
 
   var proposer = Proposer.new(plan, settings.seed) else return []
   var trials = List<Trial>()
-  wanted_chimes = F64(plan.wish.chimes_per_minute * settings.seconds) / 60.0
+  wanted_chimes = F64(plan.wish.chimes_per_minute * settings.seconds * settings.takes) / 60.0
   while trials.size < settings.trials {
     count = min(round_size, settings.trials - trials.size)
     round = next_round(edit proposer, trials, count, wanted_chimes)

@@ -16,11 +16,41 @@ test "the piece is the best of the trials, and has only her bowls, once each" {
     == piece.performance.bowls.size
 }
 
+test "each trial scores as its takes' logs do end to end, and a typical take of the best is played" {
+  given = plan_with(chromatic_bowls())
+  (takes, seed) = each((2, 1), (5, -2))
+  piece = compose(given, Settings { seconds: 5, trials: 11, takes, seed })
+  expect piece.trials.size == 11
+
+  for at, trial in piece.trials {
+    bowls = trial.selection.bowls(given.bowls)
+    logs = List.filled_by(takes, k => simulate_drift(Current.new(given.pool), bowls, 5, seed + k))
+    joined = logs.flat_map(log => log)
+    earned = score_of([Take.of(joined, seed, bowls, given.wish)], given.wish, 5 * takes)
+    expect trial.score == earned and earned.total <= piece.trials[piece.best].score.total
+    if at != piece.best { continue }
+
+    average = F64(joined.size) / F64(takes)
+    typical = logs.filter(log => not log.is_empty()).min_by(log => (F64(log.size) - average).abs())
+    expect typical == piece.performance.log and typical == logs[piece.saved_take]
+  }
+}
+
+test "over several takes, the search still steers toward the wish" {
+  var given = plan_with(chromatic_bowls())
+  given.wish.chimes_per_minute = 90
+  piece = compose(given, Settings { seconds: 5, trials: 24, takes: 6, seed: 1 })
+
+  // The first round only tries sizes, and the others aim for 45 chimes in all.
+  steered = piece.trials[8..].map(trial => trial.score.chimes).sorted()
+  expect 30 <= steered[8] <= 60
+}
+
 test "every trial has her always bowls and none of her never bowls, however they clash" {
   var given = plan_with(chromatic_bowls())
   for at in [0, 1, 6] { given.bowls[at].float = :always }
   for at in [4, 7, 12, 23] { given.bowls[at].float = :never }
-  piece = compose(given, Settings { seconds: 5, trials: 20, seed: each(1, 2) })
+  piece = compose(given, Settings { seconds: 5, trials: 20, takes: each(1, 2), seed: each(1, 2) })
   expect Set.of(piece.trials.map(trial => trial.selection)).size == 20
   for trial in piece.trials {
     expect [0, 1, 6].all(at => trial.selection.is_chosen[at])
@@ -62,7 +92,7 @@ test "there's no piece without two bowls, or without a current" {
   settings = Settings { seconds: 5, trials: 3, seed: 1 }
   expect compose(plan_with([bowl("A4")]), settings) fails :no_room
   still = Plan { ..plan.parse(small_plan), pool: Pool { diameter_m: 1.0, pumps: [] } }
-  expect compose(still, settings) fails :silence
+  expect compose(still, Settings { ..settings, takes: each(1, 3) }) fails :silence
 }
 
 test "pumps that add up to a torrent are refused, but one at full speed isn't" {

@@ -16,3 +16,32 @@ pub fn Take.of(log: [Contact], seed: Int, bowls: [Bowl], wish: Wish) -> Take {
 
   Take { seed, chimes: log.size, fit_percents }
 }
+
+// Of the takes that chime, finds the one whose number of chimes is nearest the average of them all.
+// The earliest wins a tie.
+pub fn most_typical(takes: [Take]) -> Size? {
+  claim (result is none) == every each in takes { each.chimes == 0 }
+  claim if result is some(at) { is_most_typical(takes, at) }
+
+  // Multiplying through by the number of takes keeps the average whole, so that ties are exact.
+  total = takes.sum(each => each.chimes)
+  nearest =
+    try takes.find_min_by(each => (each.chimes == 0, (each.chimes * takes.size - total).abs()))
+  if takes[nearest].chimes == 0 { none } else { nearest }
+}
+
+pub spec fn is_most_typical(takes: [Take], chosen: Int) -> Bool {
+  0 <= chosen < takes.size and takes[chosen].chimes > 0 and every at, other in takes {
+    if other.chimes > 0 {
+      off_average(takes, chosen) < off_average(takes, at)
+        or (off_average(takes, chosen) == off_average(takes, at) and chosen <= at)
+    }
+  }
+}
+
+// How far a take's chimes are from the average, times the number of takes.
+spec fn off_average(takes: [Take], at: Int) -> Int {
+  scaled = takes[at].chimes * takes.size
+  total = takes.sum(each => each.chimes)
+  max(scaled - total, total - scaled)
+}
