@@ -234,8 +234,8 @@ test "the same options give the same piece, and another seed gives another" with
 test "the kept set is the printed one, and running it gives the same sound and log" with scenarios {
   with_tool(() => {
     given = write_busy_plan(1.2)
-    options = "--seconds 6 --seed {each(1, 2)}"
-    printed = run_command("busy.json -o out --trials 11 {options}").stdout
+    (takes, seed) = each((1, 1), (1, 2), (4, 1), (4, -9))
+    printed = report_of("busy.json -o out --seconds 6 --trials 11 --takes {takes} --seed {seed}")
     listed =
       printed.lines().filter(line => line.contains(" cm ")).map(line => line.words().list()[0])
     kept = plan.parse(read_file("out/chosen.json") else panic("it was saved"))
@@ -243,8 +243,15 @@ test "the kept set is the printed one, and running it gives the same sound and l
       given.bowls.map(bowl => marked(bowl, if listed.has(bowl.name) { :always } else { :never }))
     expect kept == Plan { ..given, bowls }
 
-    again = run_command("out/chosen.json -o again {options}")
-    expect again.exit_code == 0 and again.stdout.lines()[2] == ""
+    saved_line = printed.lines().first_where(line => line.ends_with(", saved"))
+    saved_seed = if saved_line is some(line) {
+      line.words().list()[3].trim_suffix(":")
+    } else {
+      "{seed}"
+    }
+
+    again = report_of("out/chosen.json -o again --seconds 6 --seed {saved_seed}")
+    expect again.lines()[2] == ""
     expect saved_with_set("again") == saved_with_set("out")
   })
 }
@@ -378,5 +385,149 @@ test "a mark with another word is refused" with scenarios {
     result = run_command("plan.json --out piece")
     expect result.exit_code == 2 and result.stdout == ""
     expect result.stderr.starts_with("bowls: plan.json: line 7: bowls[0].float: ")
+  })
+}
+
+fn report_of(command: Str) -> Text {
+  result = run_command(command)
+  expect result.exit_code == 0 and result.stderr == ""
+  result.stdout
+}
+
+test "a set is judged over four takes, and its saved take is heard again" with scenarios {
+  with_tool(() => {
+    write_plan(6, [
+      "cracked 30 C4 never",
+      "salad 26 G4 always",
+      "soup 19 C5 always",
+      "rice 15 D5 always",
+      "lent_out 17 B4 never",
+      "tea 14 E5 always",
+      "noodle 22 A4 always",
+    ])
+
+    expect report_of("plan.json --out piece --seconds 60 --seed 7 --takes 4") == """
+      trial  bowls  chimes/min  density  harmony  score
+          1      5         9.0     66.7     61.1   47.2  best
+
+      Trial 1 is the best, with a score of 47.2 out of 100.
+      It chimes 9.0 times a minute, and you asked for 6.
+
+      Float these 5 of your 7 bowls:
+        salad   26 cm  G4  6 chimes
+        soup    19 cm  C5  4 chimes
+        rice    15 cm  D5   1 chime
+        tea     14 cm  E5  2 chimes
+        noodle  22 cm  A4  7 chimes
+
+      The intervals that met:
+        major_second  7  not wanted
+        minor_third   1
+        major_third   2
+
+      Take 1, seed 7: 14.0 chimes a minute, longest wait 8.6 s
+      Take 2, seed 8: 10.0 chimes a minute, longest wait 13.0 s, saved
+      Take 3, seed 9: 7.0 chimes a minute, longest wait 13.4 s
+      Take 4, seed 10: 5.0 chimes a minute, longest wait 26.5 s
+
+      """
+
+    expect report_of("piece/chosen.json --out again --seconds 60 --seed 8") == """
+      trial  bowls  chimes/min  density  harmony  score
+          1      5        10.0     60.0     30.0   28.5  best
+
+      Trial 1 is the best, with a score of 28.5 out of 100.
+      It chimes 10.0 times a minute, and you asked for 6.
+
+      Float these 5 of your 7 bowls:
+        salad   26 cm  G4  6 chimes
+        soup    19 cm  C5  4 chimes
+        rice    15 cm  D5   1 chime
+        tea     14 cm  E5  2 chimes
+        noodle  22 cm  A4  7 chimes
+
+      The intervals that met:
+        major_second  7  not wanted
+        minor_third   1
+        major_third   2
+
+      """
+
+    kept = saved_with_set("piece")
+    expect saved_with_set("again") == kept
+    expect read_file("again/pool.svg") == read_file("piece/pool.svg")
+
+    expect run_command("piece/chosen.json --out piece --seconds 60") == CommandResult {
+      exit_code: 2,
+      stderr: "bowls: piece/chosen.json: the output would replace this file\n",
+    }
+
+    expect saved_with_set("piece") == kept
+  })
+}
+
+test "silent takes count in the score, but aren't saved" with scenarios {
+  with_tool(() => {
+    write_plan(1, ["salad 26 G4", "cracked 30 C4 never", "soup 19 C5 always"])
+
+    expect report_of("plan.json --out piece --seconds 60 --seed 6 --takes 5") == """
+      trial  bowls  chimes/min  density  harmony  score
+          1      2         0.8     80.0    100.0   80.0  best
+
+      Trial 1 is the best, with a score of 80.0 out of 100.
+      It chimes 0.8 times a minute, and you asked for 1.
+
+      Float these 2 of your 3 bowls:
+        salad  26 cm  G4  2 chimes
+        soup   19 cm  C5  2 chimes
+
+      The intervals that met:
+        fourth  2
+
+      Take 1, seed 6: 0.0 chimes a minute, longest wait 60.0 s
+      Take 2, seed 7: 0.0 chimes a minute, longest wait 60.0 s
+      Take 3, seed 8: 0.0 chimes a minute, longest wait 60.0 s
+      Take 4, seed 9: 2.0 chimes a minute, longest wait 42.9 s, saved
+      Take 5, seed 10: 2.0 chimes a minute, longest wait 38.8 s
+
+      """
+  })
+}
+
+test "a bowl that can't fit beside the always bowls is left out, and a tie saves the first take"
+    with scenarios {
+  with_tool(() => {
+    write_plan(8, [
+      "salad 26 G4 always",
+      "soup 19 C5 always",
+      "basin 100 C3",
+      "rice 15 D5 always",
+      "tea 14 E5 always",
+      "noodle 22 A4 always",
+    ])
+
+    expect report_of("plan.json --out piece --seconds 60 --seed 4 --takes 2") == """
+      trial  bowls  chimes/min  density  harmony  score
+          1      5         9.0     88.9     83.3   77.8  best
+
+      Trial 1 is the best, with a score of 77.8 out of 100.
+      It chimes 9.0 times a minute, and you asked for 8.
+
+      Float these 5 of your 6 bowls:
+        salad   26 cm  G4  3 chimes
+        soup    19 cm  C5  4 chimes
+        rice    15 cm  D5  7 chimes
+        tea     14 cm  E5  2 chimes
+        noodle  22 cm  A4  4 chimes
+
+      The intervals that met:
+        major_second  3  not wanted
+        fourth        3
+        fifth         4
+
+      Take 1, seed 4: 10.0 chimes a minute, longest wait 11.5 s, saved
+      Take 2, seed 5: 8.0 chimes a minute, longest wait 21.6 s
+
+      """
   })
 }

@@ -4,7 +4,7 @@ import ./harmony { Interval }
 import ./plan { Plan }
 import ./score { Share }
 import ./search { Performance, Piece, Trial }
-import ./timing { Seconds }
+import ./timing { Seconds, sample_rate }
 
 pub fn summary(plan: Plan, piece: Piece, seconds: Seconds) -> Text uses nothing {
   best = piece.performance
@@ -19,6 +19,7 @@ pub fn summary(plan: Plan, piece: Piece, seconds: Seconds) -> Text uses nothing 
     {bowl_table(best)}
     The intervals that met:
     {interval_table(plan, best)}
+    {take_lines(piece, seconds)}
     """.trim_end()
 }
 
@@ -81,4 +82,19 @@ fn interval_table(plan: Plan, best: Performance) -> Text {
   }
 
   unicode.format_table(rows, [:left, :left, :right])
+}
+
+// A single take needs no list.
+fn take_lines(piece: Piece, seconds: Seconds) -> Text {
+  takes = piece.trials[piece.best].takes
+  if takes.size < 2 { return "" }
+
+  var lines = ""
+  for at, each in takes {
+    wait = (F64(each.longest_wait) / F64(sample_rate)).to_fixed(1)
+    lines.add("Take {at + 1}, seed {each.seed}: {rate(each.chimes, seconds)} chimes a minute")
+    lines.add(", longest wait {wait} s{if at == piece.saved_take { ", saved" } else { "" }}\n")
+  }
+
+  lines
 }

@@ -7,7 +7,7 @@ import ./takes { Take }
 fn trial_of(given: Plan, is_chosen: [Bool], logs: [List<Contact>]) -> Trial {
   selection = Selection { is_chosen }
   bowls = selection.bowls(given.bowls)
-  takes = List.filled_by(logs.size, at => Take.of(logs[at], 7 + at, bowls, given.wish))
+  takes = List.filled_by(logs.size, at => Take.of(logs[at], 7 + at, bowls, given.wish, 6))
   Trial { selection, takes, score: score.score_of(takes, given.wish, 6) }
 }
 

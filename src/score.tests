@@ -3,7 +3,7 @@ import ./plan { Bowl }
 import ./samples { bowl, contact }
 
 fn score_of_log(log: [Contact], bowls: [Bowl], wish: Wish, seconds: Seconds) -> Score {
-  score_of([Take.of(log, 1, bowls, wish)], wish, seconds)
+  score_of([Take.of(log, 1, bowls, wish, seconds)], wish, seconds)
 }
 
 // Scores half a minute, in which she wants 10 chimes.
@@ -42,12 +42,12 @@ test "takes score as one drift would with all their chimes and seconds" (
 ) {
   bowls = [bowl("C4"), bowl("G4-35"), bowl("F#4")]
   logs = met.map(chimes => chimes.map(is_last => contact(0, if is_last { 2 } else { 1 })))
-  expect score_of(logs.map(log => Take.of(log, 1, bowls, wish)), wish, 7200)
+  expect score_of(logs.map(log => Take.of(log, 1, bowls, wish, 7200)), wish, 7200)
     == score_of_log(logs.flat_map(log => log), bowls, wish, 21_600)
 }
 
 test "the most takes of the longest drift can be scored against the busiest wish" {
-  busy = Take { seed: 1, chimes: 36_000_000, fit_percents: 3_600_000_000 }
+  busy = Take { seed: 1, chimes: 36_000_000, fit_percents: 3_600_000_000, longest_wait: 480 }
   expect score_of(List.filled(100, busy), Wish { chimes_per_minute: 100_000 }, 21_600).total
     == whole
 }

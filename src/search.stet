@@ -135,13 +135,14 @@ fn run_trial(plan: Plan, current: Current, settings: Settings, selection: Select
   claim result.takes.size == settings.takes and every at, each in result.takes {
     floated = selection.bowls(plan.bowls)
     heard = simulate_drift(current, floated, settings.seconds, settings.seed + at)
-    each == Take.of(heard, settings.seed + at, floated, plan.wish)
+    each == Take.of(heard, settings.seed + at, floated, plan.wish, settings.seconds)
   }
 
   bowls = selection.bowls(plan.bowls)
   takes = parallel.filled_by(settings.takes, at => {
     seed = settings.seed + at
-    Take.of(simulate_drift(current, bowls, settings.seconds, seed), seed, bowls, plan.wish)
+    log = simulate_drift(current, bowls, settings.seconds, seed)
+    Take.of(log, seed, bowls, plan.wish, settings.seconds)
   })
 
   Trial { selection, takes, score: score_of(takes, plan.wish, settings.seconds) }

@@ -9,7 +9,7 @@ test "the piece is the best of the trials, and has only her bowls, once each" {
   expect Set.of(piece.trials.map(trial => trial.selection)).size == settings.trials
 
   Performance { bowls, log } = piece.performance
-  earned = score_of([Take.of(log, settings.seed, bowls, given.wish)], given.wish, 10)
+  earned = score_of([Take.of(log, settings.seed, bowls, given.wish, 10)], given.wish, 10)
   expect piece.trials.all(trial => trial.score.total <= earned.total)
   expect piece.performance.bowls.all(chosen => given.bowls.has(chosen))
   expect Set.of(piece.performance.bowls.map(chosen => chosen.name)).size
@@ -26,7 +26,7 @@ test "each trial scores as its takes' logs do end to end, and a typical take of 
     bowls = trial.selection.bowls(given.bowls)
     logs = List.filled_by(takes, k => simulate_drift(Current.new(given.pool), bowls, 5, seed + k))
     joined = logs.flat_map(log => log)
-    earned = score_of([Take.of(joined, seed, bowls, given.wish)], given.wish, 5 * takes)
+    earned = score_of([Take.of(joined, seed, bowls, given.wish, 5 * takes)], given.wish, 5 * takes)
     expect trial.score == earned and earned.total <= piece.trials[piece.best].score.total
     if at != piece.best { continue }
 

@@ -3,18 +3,31 @@
 import ./contacts { Contact }
 import ./harmony
 import ./plan { Bowl, Wish }
+import ./timing { Seconds, sample_rate }
 
-// `fit_percents` adds up how well each chime's two pitches suit the wish.
-pub data Take { seed: Int, chimes: Size, fit_percents: Int }
+// `fit_percents` adds up how well each chime's two pitches suit the wish. `longest_wait` is in
+// samples.
+pub data Take { seed: Int, chimes: Size, fit_percents: Int, longest_wait: Int }
 
-pub fn Take.of(log: [Contact], seed: Int, bowls: [Bowl], wish: Wish) -> Take {
+pub fn Take.of(log: [Contact], seed: Int, bowls: [Bowl], wish: Wish, seconds: Seconds) -> Take {
   claim result.seed == seed and result.chimes == log.size
 
   fit_percents = log.sum(contact => {
     harmony.fit(bowls[contact.pair.first].pitch, bowls[contact.pair.second].pitch, wish.intervals)
   })
 
-  Take { seed, chimes: log.size, fit_percents }
+  Take { seed, chimes: log.size, fit_percents, longest_wait: longest_wait(log, seconds) }
+}
+
+// The longest stretch with no collision, which may be before the first or after the last.
+fn longest_wait(log: [Contact], seconds: Seconds) -> Int {
+  var longest = 0, previous = 0
+  for contact in log {
+    longest = max(longest, contact.sample - previous)
+    previous = contact.sample
+  }
+
+  max(longest, seconds * sample_rate - previous)
 }
 
 // Of the takes that chime, finds the one whose number of chimes is nearest the average of them all.
