@@ -2,7 +2,7 @@
 import random
 import ./harmony
 import ./plan { Mark, Plan }
-import ./selection { Selection }
+import ./selection { Selection, follows_marks }
 
 // How much of the water the bowls may cover, in billionths. Any disks with half of a circle's area
 // fit in it, and many more than that would jam.
@@ -14,12 +14,15 @@ const max_attempts = 2000
 // Every selection starts from `required`, which has just the always bowls. `usable` has the
 // unmarked bowls that there's room for in some selection.
 pub type Proposer {
-  plan: read Plan,
+  pub readonly plan: read Plan,
   required: Draft,
   usable: List<Size>,
   proposed: Set<Selection>,
   rng: random.Rng,
 }
+  claim follows_marks(@required.is_chosen, @plan.bowls)
+  claim every at in @usable { at < @plan.bowls.size and @plan.bowls[at].float is none }
+  claim every method { identical(@plan, old @plan) }
 
 // A selection that's being built. `affinity` is each bowl's total fit with those that are chosen.
 type Draft { is_chosen: List<Bool>, size: Int, cover: Int, affinity: List<Int> }
@@ -40,6 +43,8 @@ pub fn always_bowls_fit(plan: Plan) -> Bool {
 
 // Returns none unless her marks allow a selection of two or more bowls that can float together.
 pub fn Proposer.new(plan: Plan, seed: Int) -> Proposer? {
+  claim if result is some(proposer) { identical(proposer.plan, plan) }
+
   if not always_bowls_fit(plan) { return none }
   required = Draft.of_always_bowls(plan)
   unmarked = positions_marked(plan, none)
@@ -59,6 +64,8 @@ fn Proposer.most_bowls(self) -> Int { @required.size + @usable.size }
 
 // Starts from the always bowls. A `fullness` of 0 aims for the fewest bowls, and 1 for the most.
 pub fn Proposer.fresh(edit self, fullness: F64) -> Selection? {
+  claim if result is some(selection) { follows_marks(selection.is_chosen, @plan.bowls) }
+
   fewest = F64(@fewest_bowls())
   size = fewest * (F64(@most_bowls()) / fewest).pow(fullness)
   @first_new(Selection { is_chosen: @required.is_chosen }, size)
@@ -66,6 +73,8 @@ pub fn Proposer.fresh(edit self, fullness: F64) -> Selection? {
 
 // Varies a selection that should chime `shortfall` times as often as it did.
 pub fn Proposer.vary(edit self, parent: Selection, shortfall: F64) -> Selection? {
+  claim if result is some(selection) { follows_marks(selection.is_chosen, @plan.bowls) }
+
   // Collisions go up with the number of pairs, which is about the square of the number of bowls.
   size = F64(parent.size()) * shortfall.sqrt() * (0.1 * @rng.normal()).exp()
   @first_new(parent, size)
@@ -94,6 +103,8 @@ fn Proposer.first_new(edit self, parent: Selection, size: F64) -> Selection? {
 // Drops some of the parent's unmarked bowls, those that clash first, and then adds those that
 // blend.
 fn Proposer.rebuild(edit self, parent: Selection, size: Int, wildness: F64) -> Selection {
+  claim follows_marks(result.is_chosen, @plan.bowls)
+
   var draft = copy @required
   for at in @usable {
     if parent.is_chosen[at] { draft.toggle(@plan, at) }
@@ -131,6 +142,8 @@ fn Proposer.pick(edit self, candidates: [Size], draft: Draft, sign: F64, wildnes
 }
 
 fn Draft.of_always_bowls(plan: Plan) -> Draft {
+  claim follows_marks(result.is_chosen, plan.bowls)
+
   owned = plan.bowls.size
   var draft = Draft {
     is_chosen: List.filled(owned, false),

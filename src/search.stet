@@ -120,6 +120,13 @@ spec fn are_kept(tried: [Trial], kept: [Trial]) -> Bool {
   every trial in tried { kept.has(trial) }
 }
 
+// Whether the trial has a take for each seed, and scores zero just if they're all silent.
+spec fn has_its_takes(trial: Trial, settings: Settings) -> Bool {
+  trial.takes.size == settings.takes
+    and (trial.score.total == 0) == (every each in trial.takes { each.chimes == 0 })
+    and every at, each in trial.takes { each.seed == settings.seed + at }
+}
+
 // The trials keep no logs, and drifting again gives the same one.
 fn replay(plan: Plan, current: Current, settings: Settings, trial: Trial, at: Size) -> Performance {
   bowls = trial.selection.bowls(plan.bowls)
@@ -153,6 +160,16 @@ fn run_trials(plan: Plan, current: Current, settings: Settings) -> List<Trial> {
   claim every trial in result { trial == run_trial(plan, current, settings, trial.selection) }
   claim every run_round(_, _, _, _) returned tried { are_kept(tried, result) }
   claim result.size <= settings.trials
+  claim every trial in result { follows_marks(trial.selection.is_chosen, plan.bowls) }
+
+  // The saved take is chosen by these facts, and then drifted again.
+  claim every trial in result { has_its_takes(trial, settings) }
+  claim every trial in result {
+    every each in trial.takes {
+      bowls = trial.selection.bowls(plan.bowls)
+      each.chimes == simulate_drift(current, bowls, settings.seconds, each.seed).size
+    }
+  }
 
   var proposer = Proposer.new(plan, settings.seed) else return []
   var trials = List<Trial>()
@@ -173,6 +190,16 @@ fn run_round(plan: Plan, current: Current, settings: Settings, round: [Selection
   // Each selection gives its own trial.
   claim result.size == round.size
     and every at, selection in round { result[at] == run_trial(plan, current, settings, selection) }
+  claim every at, trial in result {
+    trial.selection == round[at] and has_its_takes(trial, settings)
+  }
+
+  claim every trial in result {
+    every each in trial.takes {
+      bowls = trial.selection.bowls(plan.bowls)
+      each.chimes == simulate_drift(current, bowls, settings.seconds, each.seed).size
+    }
+  }
 
   parallel.map(round, selection => run_trial(plan, current, settings, selection))
 }
@@ -184,6 +211,9 @@ fn next_round(
   count: Int,
   wanted_chimes: F64,
 ) -> List<Selection> {
+  claim identical(proposer.plan, old proposer.plan)
+  claim every selection in result { follows_marks(selection.is_chosen, proposer.plan.bowls) }
+
   leaders = trials.sorted_by(trial => -trial.score.total)
   var round = List<Selection>()
   for slot in 0..count {

@@ -11,6 +11,7 @@ pub data Take { seed: Int, chimes: Size, fit_percents: Int, longest_wait: Int }
 
 pub fn Take.of(log: [Contact], seed: Int, bowls: [Bowl], wish: Wish, seconds: Seconds) -> Take {
   claim result.seed == seed and result.chimes == log.size
+  claim result.longest_wait == longest_wait(log, seconds)
 
   fit_percents = log.sum(contact => {
     harmony.fit(bowls[contact.pair.first].pitch, bowls[contact.pair.second].pitch, wish.intervals)
@@ -21,13 +22,30 @@ pub fn Take.of(log: [Contact], seed: Int, bowls: [Bowl], wish: Wish, seconds: Se
 
 // The longest stretch with no collision, which may be before the first or after the last.
 fn longest_wait(log: [Contact], seconds: Seconds) -> Int {
+  // No wait is longer, and one is as long.
+  claim every at in 0..=log.size { wait_before(log, at, seconds) <= result }
+  claim any at in 0..=log.size { wait_before(log, at, seconds) == result }
+
   var longest = 0, previous = 0
-  for contact in log {
+  for done, contact in log {
+    invariant previous == if done == 0 { 0 } else { log[done - 1].sample }
+    invariant every at in 0..done { wait_before(log, at, seconds) <= longest }
+    invariant (longest == 0 and previous <= 0)
+      or any at in 0..done { wait_before(log, at, seconds) == longest }
+
     longest = max(longest, contact.sample - previous)
     previous = contact.sample
   }
 
+  prove wait_before(log, log.size, seconds) == seconds * sample_rate - previous
   max(longest, seconds * sample_rate - previous)
+}
+
+// The wait that ends at a collision, or at the take's end if `at` is past the last.
+spec fn wait_before(log: [Contact], at: Int, seconds: Int) -> Int {
+  start = if 0 < at <= log.size { log[at - 1].sample } else { 0 }
+  end = if 0 <= at < log.size { log[at].sample } else { seconds * 48_000 }
+  end - start
 }
 
 // Of the takes that chime, finds the one whose number of chimes is nearest the average of them all.
