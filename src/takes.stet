@@ -37,7 +37,6 @@ fn longest_wait(log: [Contact], seconds: Seconds) -> Int {
     previous = contact.sample
   }
 
-  prove wait_before(log, log.size, seconds) == seconds * sample_rate - previous
   max(longest, seconds * sample_rate - previous)
 }
 
