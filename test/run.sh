@@ -38,6 +38,19 @@ check_piece piece
 diff piece.txt again.txt
 diff -r piece again
 
+# Chooses a set by several takes, and hears its saved take again, as README.md shows.
+check_hearing_again() {
+  plan=$1 piece=$2
+  shift 2
+  "$PROGRAM" "$plan" --out "$piece" "$@" > "$piece.txt"
+  check_piece "$piece"
+  seed=$(awk '/, saved$/ { print $4 + 0 }' "$piece.txt")
+  "$PROGRAM" "$piece/chosen.json" --out "$piece-again" --seed "$seed" > "$piece-again.txt"
+  diff -r "$piece" "$piece-again"
+}
+
+check_hearing_again "$example" most-takes --takes 100 --trials 10
+
 # A museum's pool, with 400 bowls to choose from.
 awk 'BEGIN {
   print "{\"pool\": {\"diameter_m\": 10, \"pumps\": ["
@@ -51,3 +64,4 @@ awk 'BEGIN {
 }' > museum.json
 "$PROGRAM" museum.json --out museum --trials 24 > museum.txt
 check_piece museum
+check_hearing_again museum.json museum-takes --takes 2 --trials 16
