@@ -10,10 +10,12 @@ None.
 3. The chosen set has only bowls that I own, and none of them twice.
 4. No trial that was run scored better, over all its takes, than the one that I'm given.
 5. A bowl's ring dies away by itself, overtones first, and the recording neither clips nor cuts it off.
+   In a loop, a ring that reaches the end carries on from the start, as many times as it takes to fade.
 6. The same plan and options always give me the same piece.
 7. Every trial has all of my always bowls, and none of my never bowls.
-8. Running chosen.json with the saved take's seed, one take and the same `--seconds` gives the same
-   sound and log, byte for byte.
+8. Running chosen.json with the saved take's seed, one take and the same `--seconds` and `--loop`
+   gives the same sound and log, byte for byte.
+9. With `--loop`, the sound is exactly `--seconds` long, to the sample.
 
 ## Other rules that a user would notice
 - Two bowls have parted once there's 1 cm of water between them. Until then they don't chime against
@@ -34,6 +36,12 @@ None.
   takes. Silent takes count in that average, but are never saved. The earliest take wins a tie.
 - A take's longest wait includes the time before its first collision and after its last, up to the
   end of its seconds. A bowl that's still ringing doesn't shorten it.
+- A loop's longest wait is the saved take's as it repeats, so the time after its last collision and
+  the time before its first make one wait. With a single collision, that's all of its seconds.
+- A loop sounds as the take would if it had always been repeating. So it has no fade and no seam, and
+  the first time that it's played, it may begin partway through the last chimes' rings.
+- `--loop` changes only the sound and the report's last line. It has no say in which trial or take is
+  chosen, and chosen.json doesn't record it.
 - Two names with the same words are the same bowl, however their spaces and accents were typed and
   whatever hidden characters they have, so the plan is refused. Capitals do tell names apart.
 - The log has names as they are, so a spreadsheet may work out one that starts with = or +.
