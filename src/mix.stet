@@ -2,7 +2,7 @@
 import math { pi }
 import ./contacts { Contact }
 import ./plan { Bowl }
-import ./timing { Seconds, sample_rate }
+import ./timing { Playback, Seconds, sample_rate }
 import ./voice { Voice }
 
 pub data Frame { left: F64, right: F64 }
@@ -10,12 +10,15 @@ pub data Frame { left: F64, right: F64 }
 // One bowl's part in a collision.
 data Strike { bowl: Size, sample: Int, speed_um_s: Int, x_mm: Int }
 
-// `length` is in samples. It takes in the whole drift, and the last rings' fading after that.
+// `length` is in samples. It takes in the whole drift, and unless it's a loop, the last rings'
+// fading after that. In a loop they carry on from the start, and have all faded within `laps` times
+// round.
 pub type Mix {
   voices: List<Voice>,
   strikes: List<Strike>,
   pool_radius: F64,
   longest_ring: Int,
+  laps: Int,
   pub readonly length: Int,
 }
 
@@ -48,35 +51,54 @@ fn strikes_of(log: [Contact]) -> List<Strike> {
   strikes
 }
 
-pub fn Mix.new(bowls: [Bowl], log: [Contact], pool_radius: F64, seconds: Seconds) -> Mix
-    uses nothing {
+pub fn Mix.new(
+  bowls: [Bowl],
+  log: [Contact],
+  pool_radius: F64,
+  seconds: Seconds,
+  playback: Playback,
+) -> Mix uses nothing {
   require every at in 1..log.size { log[at - 1].sample <= log[at].sample }
 
   claim strikes_match(result.strikes, log)
   claim identical(result.voices, bowls.map(bowl => Voice.of(bowl)))
   claim identical(result.pool_radius, pool_radius)
 
-  // The recording doesn't end before the drift or any ring does.
+  // The recording doesn't end before the drift or any ring does, and only a loop goes round again.
   claim seconds * sample_rate <= result.length
+  claim if playback is :once { result.laps == 1 }
   claim every strike in result.strikes {
-    strike.sample + result.voices[strike.bowl].length() <= result.length
+    strike.sample + result.voices[strike.bowl].length() <= result.laps * result.length
   }
 
   voices = bowls.map(bowl => Voice.of(bowl))
   strikes = strikes_of(log)
-  var length = seconds * sample_rate, longest_ring = 0
+  var faded = seconds * sample_rate, longest_ring = 0
   for strike in strikes {
     ring = voices[strike.bowl].length()
-    length = max(length, strike.sample + ring)
+    faded = max(faded, strike.sample + ring)
     longest_ring = max(longest_ring, ring)
   }
 
-  Mix { voices, strikes, pool_radius, longest_ring, length }
+  length = match playback {
+    :once => faded
+    :looped => seconds * sample_rate
+  }
+
+  Mix { voices, strikes, pool_radius, longest_ring, laps: faded.ceil_div(length), length }
 }
 
 // Renders the samples from `start` up to `end`. Stretches don't depend on each other.
 pub fn Mix.render(self, start: Int, end: Int) -> List<Frame> {
-  var frames = List.filled(end - start, Frame { left: 0.0, right: 0.0 }), ring = List<F64>()
+  var frames = List.filled(end - start, Frame { left: 0.0, right: 0.0 })
+  for lap in 0..@laps { @add_rings(start + lap * @length, edit frames) }
+  frames
+}
+
+// Adds what's ringing to `frames`, the first of which is `start` samples after the take began.
+fn Mix.add_rings(self, start: Int, edit frames: [Frame]) {
+  end = start + frames.size
+  var ring = List<F64>()
   first = @strikes.partition_point(strike => strike.sample + @longest_ring <= start)
   for strike in @strikes[first..] {
     if strike.sample >= end { break }
@@ -95,8 +117,6 @@ pub fn Mix.render(self, start: Int, end: Int) -> List<Frame> {
       frame.right += gain.right * ring[at]
     }
   }
-
-  frames
 }
 
 // Places a sound, from -1 at the pool's left edge to 1 at its right, with the same power anywhere.

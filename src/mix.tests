@@ -5,7 +5,7 @@ fn three_bowls() -> List<Bowl> {
 }
 
 fn whole_sound(log: [Contact]) -> List<Frame> {
-  mix = Mix.new(three_bowls(), log, 0.5, 1)
+  mix = Mix.new(three_bowls(), log, 0.5, 1, :once)
   mix.render(0, mix.length)
 }
 
@@ -53,7 +53,47 @@ test "any stretch is the sum of the logged bowls' rings" (
   }
 
   from = Int(start)
-  for at, frame in Mix.new(three_bowls(), log, 0.5, 1).render(from, from + size) {
+  for at, frame in Mix.new(three_bowls(), log, 0.5, 1, :once).render(from, from + size) {
     expect (frame.left * F64(2).sqrt()).is_near(expected[from + at], 1e-9)
+  }
+}
+
+test "in a loop, the last chime rings on from the start" {
+  log = [contact(1, 2, sample: 47_999)]
+  mix = Mix.new(three_bowls(), log, 0.5, 1, :looped)
+  expect mix.length == 48_000
+
+  (looped, once) = (mix.render(0, 48_000), Mix.new(three_bowls(), log, 0.5, 1, :once))
+  expect looped[47_999..] == once.render(47_999, 48_000)
+  expect looped[..15_359] == once.render(48_000, once.length)
+  expect looped[15_359..47_999].all(frame => frame.left == 0.0 and frame.right == 0.0)
+}
+
+test "a loop in which every ring fades in time is the usual sound" {
+  log = [contact(0, 1), contact(0, 2, sample: 48_000 - 15_360)]
+  expect Mix.new(three_bowls(), log, 0.5, 1, :looped).render(0, 48_000) == whole_sound(log)
+}
+
+test "any stretch of a loop is what's heard once the take has been repeating for a while" (
+  samples: [u16; 2],
+  start: u16,
+  size: u8,
+) {
+  // The first bowl rings for 4.8 s, so it's heard in up to six laps.
+  bowls = [Bowl { ..bowl("C5"), ring_seconds: 3.0 }, bowl("E5")]
+  times = samples.map(sample => Int(sample) % 48_000).sorted()
+  looped = Mix.new(bowls, times.map(time => contact(0, 1, time)), 0.5, 1, :looped)
+
+  var repeats = List<Contact>()
+  for second in 0..8 {
+    for time in times { repeats.push(contact(0, 1, second * 48_000 + time)) }
+  }
+
+  from = Int(start) % 48_000
+  to = min(from + size, 48_000)
+  last_repeat = Mix.new(bowls, repeats, 0.5, 8, :once).render(7 * 48_000 + from, 7 * 48_000 + to)
+  for at, frame in looped.render(from, to) {
+    expect frame.left.is_near(last_repeat[at].left, 1e-9)
+      and frame.right.is_near(last_repeat[at].right, 1e-9)
   }
 }

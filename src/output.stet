@@ -27,7 +27,7 @@ pub fn would_replace(folder: Path, file: Path) -> Bool {
 // `chosen` is the text of her plan, with the performance's bowls marked.
 pub fn save(folder: Path, plan: Plan, performance: Performance, seconds: Seconds, chosen: Str) {
   // The sound is mixed from this performance, in a pool of the plan's size.
-  claim before Mix.new(mixed_bowls, mixed_log, radius, length) {
+  claim before Mix.new(mixed_bowls, mixed_log, radius, length, _) {
     identical(mixed_bowls, performance.bowls)
       and mixed_log == performance.log
       and identical(radius, plan.pool.diameter_m / 2.0)
@@ -51,7 +51,7 @@ pub fn save(folder: Path, plan: Plan, performance: Performance, seconds: Seconds
   }
 
   Performance { bowls, log } = performance
-  mix = Mix.new(bowls, log, plan.pool.radius(), seconds)
+  mix = Mix.new(bowls, log, plan.pool.radius(), seconds, :once)
 
   _lock = io.lock("{folder}/")
   for name in names { check_replaceable("{folder}/{name}") }

@@ -4,3 +4,6 @@ pub const sample_rate = 48_000
 
 // How long the bowls drift. A WAV file holds 4 GiB, which is a little over six hours.
 pub type Seconds = Int where 1 <= it <= 21_600
+
+// How the recording is meant to be played.
+pub type Playback = once | looped

@@ -4,7 +4,7 @@ import ./plan
 import ./samples { bowl, channel_of, contact }
 
 fn mix_of(log: [Contact], seconds: timing.Seconds) -> Mix {
-  Mix.new([bowl("C5"), bowl("G5")], log, 0.5, seconds)
+  Mix.new([bowl("C5"), bowl("G5")], log, 0.5, seconds, :once)
 }
 
 fn file_of(mix: Mix) -> List<u8> {
@@ -22,7 +22,7 @@ test "a second of silence has the standard header" {
 
 test "the longest drift and the longest ring fit in a WAV file" {
   slow = plan.Bowl { ..bowl("C5"), ring_seconds: 60.0 }
-  longest = Mix.new([slow, slow], [contact(0, 1, sample: 21_600 * 48_000 - 1)], 0.5, 21_600)
+  longest = Mix.new([slow, slow], [contact(0, 1, sample: 21_600 * 48_000 - 1)], 0.5, 21_600, :once)
   expect header(longest.length).le32(40) == u32(4 * longest.length)
 }
 
@@ -43,5 +43,15 @@ test "the file has the whole mix, across blocks and batches, and ends in silence
 
 test "one chime or a hundred at once come out just under full scale" {
   file = file_of(mix_of(List.filled(each(1, 100), contact(0, 1)), 1))
+  expect channel_of(file, 0).map(value => value.abs()).max() == 29_204.0
+}
+
+test "a loop that's shorter than its rings has its exact length, and the usual level" {
+  // A whole number of cycles a second piles up on itself, and half a cycle more nearly cancels.
+  (pitch, ring_seconds, seconds) = each(("A4", 60.0, 1), ("440.5 Hz", 60.0, 1), ("A4", 20.0, 17))
+  slow = plan.Bowl { ..bowl(pitch), ring_seconds }
+  log = [contact(0, 1, sample: seconds * 48_000 - 1)]
+  file = file_of(Mix.new([slow, bowl("C5")], log, 0.5, seconds, :looped))
+  expect file.size == 44 + 192_000 * seconds and file.le32(40) == u32(192_000 * seconds)
   expect channel_of(file, 0).map(value => value.abs()).max() == 29_204.0
 }
