@@ -6,7 +6,7 @@ import ./output
 import ./plan { BadPlan }
 import ./report
 import ./search { NoPiece, Settings, TakeCount, TrialCount, has_seeds_for }
-import ./timing { Seconds }
+import ./timing { Playback, Seconds }
 
 // Chooses which bowls to float in a pool, and renders how they chime.
 data Options {
@@ -16,11 +16,14 @@ data Options {
   trials: TrialCount = 96,  // how many selections to try, at most
   takes: TakeCount = 1,     // how many times each selection drifts, with seeds that count up
   seed: Int = 1,            // another seed gives other eddies and other selections
+  is_loop: Bool,            // make the sound a loop that's exactly --seconds long
 } where has_seeds_for(takes, seed), "--seed is too large for that many takes"
 
-Options is cli.Cli { plan as "PLAN", out as "-o --out FOLDER" }
+Options is cli.Cli {
+  plan as "PLAN", out as "-o --out FOLDER", is_loop as "--loop"
+}
 
-fn run(plan_file: Path, folder: Path, settings: Settings) {
+fn run(plan_file: Path, folder: Path, settings: Settings, playback: Playback) {
   // There's one search, of the plan as it was read.
   claim search.compose.calls.size <= 1
   claim before search.compose(searched, used) {
@@ -28,16 +31,17 @@ fn run(plan_file: Path, folder: Path, settings: Settings) {
   }
 
   // What's saved and reported is what that search found. So nothing is saved if it fails.
-  claim before output.save(_, saved_plan, performance, seconds, _) {
+  claim before output.save(_, saved_plan, performance, seconds, saved_playback, _) {
     any search.compose(searched, _) returned found {
       identical(saved_plan, searched)
         and identical(performance, found.performance)
         and seconds == settings.seconds
+        and saved_playback == playback
     }
   }
 
   // The set that's kept is the best trial's, and it's marked in the plan that was searched.
-  claim before output.save(_, _, _, _, kept) {
+  claim before output.save(_, _, _, _, _, kept) {
     last chosen.marked_plan returned marked and kept == marked
   }
 
@@ -65,7 +69,7 @@ fn run(plan_file: Path, folder: Path, settings: Settings) {
 
   piece = search.compose(given, settings)
   chosen_set = chosen.marked_plan(plan_text, piece.trials[piece.best].selection)
-  output.save(folder, given, piece.performance, settings.seconds, chosen_set)
+  output.save(folder, given, piece.performance, settings.seconds, playback, chosen_set)
   Console.print(report.summary(given, piece, settings.seconds))
 }
 
@@ -74,13 +78,14 @@ fn report_error(exit_code: u8, message: Str) -> u8 {
 }
 
 fn main() -> u8 {
-  // The search gets the options that she gave.
-  claim before run(_, _, used) {
+  // The run gets the options that she gave.
+  claim before run(_, _, used, used_playback) {
     any cli.read<Options> returned given {
       used.seconds == given.seconds
         and used.trials == given.trials
         and used.takes == given.takes
         and used.seed == given.seed
+        and (used_playback is :looped) == given.is_loop
     }
   }
 
@@ -92,7 +97,8 @@ fn main() -> u8 {
     seed: options.seed,
   }
 
-  run(options.plan.path(), options.out.path(), settings) catch failure {
+  playback: Playback = if options.is_loop { :looped } else { :once }
+  run(options.plan.path(), options.out.path(), settings, playback) catch failure {
     return match failure {
       NoPiece(reason) => report_error(1, reason.message)
       BadPlan(e) => report_error(2, "{options.plan}: {e.message}")

@@ -1,10 +1,12 @@
 // These tests run the real main on a simulated machine.
+import codec
 import csv
 import json
 import math { pi }
 import server/scenarios {
   CommandResult, check_concurrent, read_file, read_file_bytes, run_command, write_file,
 }
+import sha256
 import ./plan { Bowl, Plan }
 import ./samples { channel_of, chromatic_bowls, marked, plan_with, small_plan, strength }
 import ./voice { Voice }
@@ -160,6 +162,16 @@ fn play(log: [Logged], pool_width: F64, seconds: Int) -> List<List<F64>> {
   [left, right]
 }
 
+// Checks that the file has just these two channels, with the loudest sample 1 dB under full scale.
+fn expect_sound(wav: [u8], played: [List<F64>]) {
+  peak = played.flat_map(channel => channel.map(value => value.abs())).max() else 0.0
+  for channel, expected in played {
+    sound = channel_of(wav, channel)
+    expect sound.size == expected.size
+    for at, value in sound { expect value.is_near(expected[at] * 29_204.0 / peak, 0.501) }
+  }
+}
+
 test "the saved sound is the saved log, played with each chime on its own side" with scenarios {
   with_tool(() => {
     width = each(0.8, 1.2)
@@ -170,13 +182,30 @@ test "the saved sound is the saved log, played with each chime on its own side" 
     expect log.all(chime => chime.bowls.size == 2)
     expect log.any(chime => chime.x < -width / 8.0) and log.any(chime => chime.x > width / 8.0)
 
-    played = play(log, width, 15)
-    peak = played.flat_map(channel => channel.map(value => value.abs())).max() else 0.0
-    for channel, expected in played {
-      sound = channel_of(wav, channel)
-      expect sound.size == expected.size
-      for at, value in sound { expect value.is_near(expected[at] * 29_204.0 / peak, 0.501) }
-    }
+    expect_sound(wav, play(log, width, 15))
+  })
+}
+
+test "a loop is the saved log, with all that rings past its end laid over its start"
+    with scenarios {
+  with_tool(() => {
+    // In the shortest loop, each ring goes round several times.
+    (seconds, ring_seconds) = each((1, 3.0), (5, 1.0))
+    var given = write_busy_plan(0.8)
+    for edit bowl in given.bowls { bowl.ring_seconds = ring_seconds }
+    write_file("busy.json", json.encode(given))
+    expect run_command("busy.json -o out --seconds {seconds} --trials 4 --loop").exit_code == 0
+    (some(wav), some(rows)) = saved("out") else panic("both were saved")
+
+    length = seconds * 48_000
+    played = play(read_log(rows, given), 0.8, seconds)
+    expect played[0].size > length + 48_000
+    expect wav.size == 44 + 4 * length and wav.le32(40) == u32(4 * length)
+    expect_sound(wav, played.map(channel => {
+      var looped = List.filled(length, 0.0)
+      for at, value in channel { looped[at % length] += value }
+      looped
+    }))
   })
 }
 
@@ -529,5 +558,52 @@ test "a bowl that can't fit beside the always bowls is left out, and a tie saves
       Take 2, seed 5: 8.0 chimes a minute, longest wait 21.6 s
 
       """
+  })
+}
+
+test "--loop is in the help, and takes no value" with scenarios {
+  with_tool(() => {
+    expect report_of("--help").lines().any(line => line.words().first() == "--loop")
+    expect run_command("plan.json -o out --loop=60").exit_code == 2
+  })
+}
+
+fn write_five_bowls() {
+  write_plan(10, [
+    "salad 26 G4 always",
+    "soup 19 C5 always",
+    "rice 15 D5 always",
+    "tea 14 E5 always",
+    "noodle 22 A4 always",
+  ])
+}
+
+// The start of a file's SHA-256.
+fn fingerprint(path: Str) -> Text {
+  codec.hex(sha256.sha256(read_file_bytes(path) else panic("it was saved"))[..8])
+}
+
+test "without --loop the files are as they were before it, and with it only the sound differs"
+    with scenarios {
+  with_tool(() => {
+    write_five_bowls()
+    is_loop = each(false, true)
+    option = if is_loop { " --loop" } else { "" }
+
+    // The saved take's last chime is at 59.2 s, and rings past the end.
+    _ = report_of("plan.json --out piece --seconds 60 --seed 7 --takes 4{option}")
+    expect (fingerprint("piece/chimes.wav") == "2d40cb91e12fb6c5") == not is_loop
+    expect fingerprint("piece/contacts.csv") == "0c6ceef8a3ea4fcf"
+    expect fingerprint("piece/pool.svg") == "8a92e3c6ff4c705f"
+    expect fingerprint("piece/chosen.json") == "3ecad6c149817be3"
+  })
+}
+
+test "a loop in which nothing chimes is reported, and isn't saved" with scenarios {
+  with_tool(() => {
+    write_five_bowls()
+    expect run_command("plan.json --out piece --loop --seconds 20 --seed 15")
+      == CommandResult { exit_code: 1, stderr: "bowls: {search.NoPiece.silence.message}\n" }
+    expect saved_with_set("piece") == (none, none, none)
   })
 }

@@ -5,7 +5,7 @@ import ./mix { Mix }
 import ./picture
 import ./plan { Plan }
 import ./search { Performance }
-import ./timing { Seconds }
+import ./timing { Playback, Seconds }
 import ./wav
 
 const sound_name = "chimes.wav"
@@ -25,13 +25,21 @@ pub fn would_replace(folder: Path, file: Path) -> Bool {
 }
 
 // `chosen` is the text of her plan, with the performance's bowls marked.
-pub fn save(folder: Path, plan: Plan, performance: Performance, seconds: Seconds, chosen: Str) {
+pub fn save(
+  folder: Path,
+  plan: Plan,
+  performance: Performance,
+  seconds: Seconds,
+  playback: Playback,
+  chosen: Str,
+) {
   // The sound is mixed from this performance, in a pool of the plan's size.
-  claim before Mix.new(mixed_bowls, mixed_log, radius, length, _) {
+  claim before Mix.new(mixed_bowls, mixed_log, radius, length, mixed_playback) {
     identical(mixed_bowls, performance.bowls)
       and mixed_log == performance.log
       and identical(radius, plan.pool.diameter_m / 2.0)
       and length == seconds
+      and mixed_playback == playback
   }
 
   claim before wav.write(sound, _) { last Mix.new returned made and identical(sound, made) }
@@ -51,7 +59,7 @@ pub fn save(folder: Path, plan: Plan, performance: Performance, seconds: Seconds
   }
 
   Performance { bowls, log } = performance
-  mix = Mix.new(bowls, log, plan.pool.radius(), seconds, :once)
+  mix = Mix.new(bowls, log, plan.pool.radius(), seconds, playback)
 
   _lock = io.lock("{folder}/")
   for name in names { check_replaceable("{folder}/{name}") }

@@ -9,7 +9,7 @@ fn save_chime_at(sample: Int) {
   given = plan_with([bowl("C4"), bowl("G4")])
   log = [contact(0, 1, sample)]
   io.make_folders("out")
-  save("out", given, Performance { bowls: given.bowls, log }, 1, "set {sample}")
+  save("out", given, Performance { bowls: given.bowls, log }, 1, :once, "set {sample}")
 }
 
 test "however much room the disk has, a save replaces the whole piece or none of it" {
