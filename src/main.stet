@@ -50,11 +50,12 @@ fn run(plan_file: Path, folder: Path, settings: Settings, playback: Playback) {
       and any search.compose returned found { selection == found.trials[found.best].selection }
   }
 
-  claim before report.summary(reported_plan, reported, seconds) {
+  claim before report.summary(reported_plan, reported, seconds, reported_playback) {
     any search.compose(searched, _) returned found {
       identical(reported_plan, searched)
         and identical(reported, found)
         and seconds == settings.seconds
+        and reported_playback == playback
     }
   }
 
@@ -70,7 +71,7 @@ fn run(plan_file: Path, folder: Path, settings: Settings, playback: Playback) {
   piece = search.compose(given, settings)
   chosen_set = chosen.marked_plan(plan_text, piece.trials[piece.best].selection)
   output.save(folder, given, piece.performance, settings.seconds, playback, chosen_set)
-  Console.print(report.summary(given, piece, settings.seconds))
+  Console.print(report.summary(given, piece, settings.seconds, playback))
 }
 
 fn report_error(exit_code: u8, message: Str) -> u8 {

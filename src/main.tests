@@ -607,3 +607,150 @@ test "a loop in which nothing chimes is reported, and isn't saved" with scenario
     expect saved_with_set("piece") == (none, none, none)
   })
 }
+
+test "a loop's report is the usual one, and then its longest wait" with scenarios {
+  with_tool(() => {
+    write_five_bowls()
+    usual = report_of("plan.json --out piece --seconds 60 --seed 20")
+    expect usual == """
+      trial  bowls  chimes/min  density  harmony  score
+          1      5        15.0     66.7     33.3   33.3  best
+
+      Trial 1 is the best, with a score of 33.3 out of 100.
+      It chimes 15.0 times a minute, and you asked for 10.
+
+      Float these 5 of your 5 bowls:
+        salad   26 cm  G4  4 chimes
+        soup    19 cm  C5  8 chimes
+        rice    15 cm  D5  8 chimes
+        tea     14 cm  E5  2 chimes
+        noodle  22 cm  A4  8 chimes
+
+      The intervals that met:
+        major_second  10  not wanted
+        minor_third    2
+        major_third    1
+        fourth         2
+
+      """
+
+    expect report_of("plan.json --out piece --seconds 60 --seed 20 --loop")
+      == "{usual}\nThe loop's longest wait is 15.8 s.\n"
+  })
+}
+
+test "a loop of another take has its own longest wait" with scenarios {
+  with_tool(() => {
+    write_five_bowls()
+    expect report_of("plan.json --out piece --seconds 60 --seed 2 --loop") == """
+      trial  bowls  chimes/min  density  harmony  score
+          1      5         9.0     90.0     55.6   60.0  best
+
+      Trial 1 is the best, with a score of 60.0 out of 100.
+      It chimes 9.0 times a minute, and you asked for 10.
+
+      Float these 5 of your 5 bowls:
+        salad   26 cm  G4  8 chimes
+        soup    19 cm  C5  3 chimes
+        rice    15 cm  D5  2 chimes
+        tea     14 cm  E5   1 chime
+        noodle  22 cm  A4  4 chimes
+
+      The intervals that met:
+        major_second  4  not wanted
+        major_third   1
+        fourth        2
+        fifth         2
+
+      The loop's longest wait is 17.6 s.
+
+      """
+  })
+}
+
+test "a loop with a single collision waits for all of its seconds" with scenarios {
+  with_tool(() => {
+    write_five_bowls()
+    expect report_of("plan.json --out piece --seconds 60 --seed 15 --loop") == """
+      trial  bowls  chimes/min  density  harmony  score
+          1      5         1.0     10.0    100.0   10.0  best
+
+      Trial 1 is the best, with a score of 10.0 out of 100.
+      It chimes 1.0 times a minute, and you asked for 10.
+
+      Float these 5 of your 5 bowls:
+        salad   26 cm  G4   1 chime
+        soup    19 cm  C5  0 chimes
+        rice    15 cm  D5   1 chime
+        tea     14 cm  E5  0 chimes
+        noodle  22 cm  A4  0 chimes
+
+      The intervals that met:
+        fifth  1
+
+      The loop's longest wait is 60.0 s.
+
+      """
+  })
+}
+
+test "a loop's wait comes after the takes' own, and the loop is heard again" with scenarios {
+  with_tool(() => {
+    write_five_bowls()
+    expect report_of("plan.json --out piece --seconds 60 --seed 39 --takes 3 --loop") == """
+      trial  bowls  chimes/min  density  harmony  score
+          1      5        16.0     62.5     91.7   58.6  best
+
+      Trial 1 is the best, with a score of 58.6 out of 100.
+      It chimes 16.0 times a minute, and you asked for 10.
+
+      Float these 5 of your 5 bowls:
+        salad   26 cm  G4  12 chimes
+        soup    19 cm  C5    1 chime
+        rice    15 cm  D5   6 chimes
+        tea     14 cm  E5   7 chimes
+        noodle  22 cm  A4   6 chimes
+
+      The intervals that met:
+        major_second  4  not wanted
+        minor_third   1
+        fourth        2
+        fifth         3
+        major_sixth   6
+
+      Take 1, seed 39: 18.0 chimes a minute, longest wait 9.7 s
+      Take 2, seed 40: 16.0 chimes a minute, longest wait 9.4 s, saved
+      Take 3, seed 41: 14.0 chimes a minute, longest wait 12.9 s
+
+      The loop's longest wait is 9.5 s.
+
+      """
+
+    expect report_of("piece/chosen.json --out again --seconds 60 --seed 40 --loop") == """
+      trial  bowls  chimes/min  density  harmony  score
+          1      5        16.0     62.5     75.0   50.8  best
+
+      Trial 1 is the best, with a score of 50.8 out of 100.
+      It chimes 16.0 times a minute, and you asked for 10.
+
+      Float these 5 of your 5 bowls:
+        salad   26 cm  G4  12 chimes
+        soup    19 cm  C5    1 chime
+        rice    15 cm  D5   6 chimes
+        tea     14 cm  E5   7 chimes
+        noodle  22 cm  A4   6 chimes
+
+      The intervals that met:
+        major_second  4  not wanted
+        minor_third   1
+        fourth        2
+        fifth         3
+        major_sixth   6
+
+      The loop's longest wait is 9.5 s.
+
+      """
+
+    expect saved_with_set("again") == saved_with_set("piece")
+  })
+}

@@ -4,13 +4,15 @@ import ./harmony { Interval }
 import ./plan { Plan }
 import ./score { Share }
 import ./search { Performance, Piece, Trial }
-import ./timing { Seconds, sample_rate }
+import ./takes { longest_loop_wait }
+import ./timing { Playback, Seconds, sample_rate }
 
-pub fn summary(plan: Plan, piece: Piece, seconds: Seconds) -> Text uses nothing {
+pub fn summary(plan: Plan, piece: Piece, seconds: Seconds, playback: Playback) -> Text
+    uses nothing {
   best = piece.performance
   winner = piece.trials[piece.best]
   chimes = trial_rate(winner, seconds)
-  """
+  text = """
     {trial_table(piece, seconds)}
     Trial {piece.best + 1} is the best, with a score of {percent(winner.score.total)} out of 100.
     It chimes {chimes} times a minute, and you asked for {plan.wish.chimes_per_minute}.
@@ -20,12 +22,16 @@ pub fn summary(plan: Plan, piece: Piece, seconds: Seconds) -> Text uses nothing 
     The intervals that met:
     {interval_table(plan, best)}
     {take_lines(piece, seconds)}
-    """.trim_end()
+    """
+
+  text.trim_end() + if playback is :looped { loop_line(best, seconds) } else { "" }
 }
 
 fn percent(share: Share) -> Text { (100.0 * F64(share) / F64(score.whole)).to_fixed(1) }
 
 fn rate(chimes: Size, seconds: Int) -> Text { (F64(chimes) * 60.0 / F64(seconds)).to_fixed(1) }
+
+fn in_seconds(samples: Int) -> Text { (F64(samples) / F64(sample_rate)).to_fixed(1) }
 
 fn trial_rate(trial: Trial, seconds: Seconds) -> Text {
   rate(trial.score.chimes, seconds * trial.takes.size)
@@ -91,10 +97,14 @@ fn take_lines(piece: Piece, seconds: Seconds) -> Text {
 
   var lines = ""
   for at, each in takes {
-    wait = (F64(each.longest_wait) / F64(sample_rate)).to_fixed(1)
+    wait = in_seconds(each.longest_wait)
     lines.add("Take {at + 1}, seed {each.seed}: {rate(each.chimes, seconds)} chimes a minute")
     lines.add(", longest wait {wait} s{if at == piece.saved_take { ", saved" } else { "" }}\n")
   }
 
   lines
+}
+
+fn loop_line(best: Performance, seconds: Seconds) -> Text {
+  "\n\nThe loop's longest wait is {in_seconds(longest_loop_wait(best.log, seconds))} s."
 }

@@ -21,7 +21,7 @@ test "the summary gives the trials, the bowls and the intervals" {
   ]
 
   piece = Piece { trials, best: 1, saved_take: 0, performance: Performance { bowls, log } }
-  expect summary(given, piece, 6) == """
+  expect summary(given, piece, 6, :once) == """
     trial  bowls  chimes/min  density  harmony  score
         1      2         0.0      0.0      0.0    0.0
         2      3        30.0     75.0     66.7   56.3  best

@@ -47,6 +47,16 @@ spec fn wait_before(log: [Contact], at: Int, seconds: Int) -> Int {
   end - start
 }
 
+// The longest stretch with no collision while the take repeats. The time after its last collision
+// and the time before its first make one wait, which is no shorter than either.
+pub fn longest_loop_wait(log: [Contact], seconds: Seconds) -> Int {
+  require not log.is_empty()
+  require 0 <= log[0].sample and log[log.size - 1].sample <= seconds * sample_rate
+
+  across_the_end = seconds * sample_rate - log[log.size - 1].sample + log[0].sample
+  max(longest_wait(log, seconds), across_the_end)
+}
+
 // Of the takes that chime, finds the one whose number of chimes is nearest the average of them all.
 // The earliest wins a tie.
 pub fn most_typical(takes: [Take]) -> Size? {
