@@ -64,6 +64,9 @@ pub fn Mix.new(
   claim identical(result.voices, bowls.map(bowl => Voice.of(bowl)))
   claim identical(result.pool_radius, pool_radius)
 
+  // A loop is exactly as long as she asked for.
+  claim if playback is :looped { result.length == seconds * 48_000 }
+
   // The recording doesn't end before the drift or any ring does, and only a loop goes round again.
   claim seconds * sample_rate <= result.length
   claim if playback is :once { result.laps == 1 }
@@ -74,7 +77,9 @@ pub fn Mix.new(
   voices = bowls.map(bowl => Voice.of(bowl))
   strikes = strikes_of(log)
   var faded = seconds * sample_rate, longest_ring = 0
-  for strike in strikes {
+  for done, strike in strikes {
+    invariant every each in strikes[..done] { each.sample + voices[each.bowl].length() <= faded }
+
     ring = voices[strike.bowl].length()
     faded = max(faded, strike.sample + ring)
     longest_ring = max(longest_ring, ring)
@@ -85,11 +90,15 @@ pub fn Mix.new(
     :looped => seconds * sample_rate
   }
 
-  Mix { voices, strikes, pool_radius, longest_ring, laps: faded.ceil_div(length), length }
+  laps = faded.ceil_div(length)
+  prove faded <= laps * length
+  Mix { voices, strikes, pool_radius, longest_ring, laps, length }
 }
 
 // Renders the samples from `start` up to `end`. Stretches don't depend on each other.
 pub fn Mix.render(self, start: Int, end: Int) -> List<Frame> {
+  claim result.size == end - start
+
   var frames = List.filled(end - start, Frame { left: 0.0, right: 0.0 })
   for lap in 0..@laps { @add_rings(start + lap * @length, edit frames) }
   frames

@@ -9,6 +9,10 @@ import ./timing { Playback, Seconds, sample_rate }
 
 pub fn summary(plan: Plan, piece: Piece, seconds: Seconds, playback: Playback) -> Text
     uses nothing {
+  // Only a loop is given a loop's wait, and it's the saved take's.
+  claim (longest_loop_wait called) == (playback is :looped)
+  claim before longest_loop_wait(log, length) { log == piece.performance.log and length == seconds }
+
   best = piece.performance
   winner = piece.trials[piece.best]
   chimes = trial_rate(winner, seconds)

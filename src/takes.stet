@@ -53,8 +53,19 @@ pub fn longest_loop_wait(log: [Contact], seconds: Seconds) -> Int {
   require not log.is_empty()
   require 0 <= log[0].sample and log[log.size - 1].sample <= seconds * sample_rate
 
+  // No wait is longer, and one is as long.
+  claim every at in 0..log.size { loop_wait_after(log, at, seconds) <= result }
+  claim any at in 0..log.size { loop_wait_after(log, at, seconds) == result }
+
   across_the_end = seconds * sample_rate - log[log.size - 1].sample + log[0].sample
   max(longest_wait(log, seconds), across_the_end)
+}
+
+// The wait that starts at a collision. After the last one comes the first of the next repeat.
+spec fn loop_wait_after(log: [Contact], at: Int, seconds: Int) -> Int {
+  if not (0 <= at < log.size) { return 0 }
+  next = if at + 1 < log.size { log[at + 1].sample } else { seconds * 48_000 + log[0].sample }
+  next - log[at].sample
 }
 
 // Of the takes that chime, finds the one whose number of chimes is nearest the average of them all.

@@ -13,20 +13,41 @@ const block_samples = sample_rate / 4
 const batch_blocks = 64
 
 pub fn write<E>(mix: Mix, add: fn([u8]) fails E) uses nothing {
+  // The file is a header that gives the mix's length, and then just that many frames.
+  claim before header(frames) { frames == mix.length }
+  claim if succeeds { bytes_put() == 44 + 4 * mix.length }
+
   blocks = mix.length.ceil_div(block_samples)
 
   // The gain has to be known before the first byte, so everything is rendered twice.
   peak = parallel.filled_by(blocks, block => block_peak(mix, block)).max() else 0.0
   gain = if peak > 0.0 { peak_level / peak } else { 0.0 }
 
-  add(header(mix.length))
+  _ = put(header(mix.length), add)
   for first in 0..blocks by batch_blocks {
+    invariant bytes_put() == 44 + 4 * min(first * block_samples, mix.length)
+
     count = min(batch_blocks, blocks - first)
-    for bytes in parallel.filled_by(count, at => block_bytes(mix, first + at, gain)) { add(bytes) }
+    batch = parallel.filled_by(count, at => block_bytes(mix, first + at, gain))
+    for done, bytes in batch {
+      invariant bytes_put() == 44 + 4 * min((first + done) * block_samples, mix.length)
+
+      _ = put(bytes, add)
+    }
   }
 }
 
+// A claim can't see a closure's calls, so every byte goes through here, and is counted.
+fn put<E>(bytes: [u8], add: fn([u8]) fails E) -> Size {
+  add(bytes)
+  bytes.size
+}
+
+spec fn bytes_put() -> Int { put.calls.sum(call => call.result else 0) }
+
 fn header(frames: Int) -> List<u8> {
+  claim result.size == 44 and result.le32(40) is some(size) and size == 4 * frames
+
   data_bytes = u32(frames * frame_bytes)
   var out = copy "RIFF".bytes
   out.put_le32(36 + data_bytes)
@@ -57,6 +78,8 @@ fn block_peak(mix: Mix, block: Int) -> F64 {
 }
 
 fn block_bytes(mix: Mix, block: Int, gain: F64) -> List<u8> {
+  claim result.size == 4 * (min((block + 1) * block_samples, mix.length) - block * block_samples)
+
   var out = List<u8>()
   for frame in render_block(mix, block) {
     out.put_le16(sample_bits(frame.left * gain))
