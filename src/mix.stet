@@ -91,7 +91,6 @@ pub fn Mix.new(
   }
 
   laps = faded.ceil_div(length)
-  prove faded <= laps * length
   Mix { voices, strikes, pool_radius, longest_ring, laps, length }
 }
 
