@@ -65,3 +65,27 @@ awk 'BEGIN {
 "$PROGRAM" museum.json --out museum --trials 24 > museum.txt
 check_piece museum
 check_hearing_again museum.json museum-takes --takes 2 --trials 16
+
+# Checks that a plan's loop has its exact length, and that the rest is as it is without --loop.
+check_loop() {
+  plan=$1 seconds=$2
+  shift 2
+  "$PROGRAM" "$plan" --out once --seconds "$seconds" "$@" > once.txt
+  "$PROGRAM" "$plan" --out loop --seconds "$seconds" "$@" --loop > loop.txt
+  diff -r -x chimes.wav once loop
+  sed '$d' loop.txt | sed '$d' | diff once.txt -
+
+  size=$(($(wc -c < loop/chimes.wav)))
+  [ $size = $((44 + 192000 * seconds)) ] || fail "a loop of $seconds s has $size bytes"
+  peak=$(od -An -v -td2 -w2 -j44 loop/chimes.wav | awk '
+    $1 * $1 > top { top = $1 * $1 }
+    END { print sqrt(top) }
+  ')
+  [ "$peak" = 29204 ] || fail "a loop of $seconds s peaks at $peak"
+}
+
+check_loop "$example" 120
+
+# The shortest loop, with the longest rings.
+sed 's/"pitch"/"ring_seconds": 60, "pitch"/' museum.json > cathedral.json
+check_loop cathedral.json 1 --trials 8
