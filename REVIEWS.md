@@ -42,3 +42,61 @@ I found one small bug, and no wrong piece, lost file or panic.
   file size during a save, which each left the last piece whole.
 - Sizes: a six-hour loop (65 s, 37 MB, and exact), 3,000 bowls (12 s), 60 s rings in a 1 s loop, the
   smallest and largest pools, and the smallest and largest seeds.
+
+## 2027-01-09, a second look (48231e0)
+I looked where the review above didn't, and found one more small bug, and no wrong piece, lost file
+or panic. That review's bug with `<(…)` is still there.
+
+### Bugs
+1. **A good folder whose path ends in `/.` is refused, and only once all the trials have run.**
+   - Input: `bowls examples/courtyard.json --out piece/. --takes 30`, whether or not piece/ exists.
+     `--out ./.` and `--out "$PWD/."` fail too, as when a script joins a folder to a default of `.`.
+   - Right answer: the piece, in piece/. README.md keeps exit 2 for a mistake, or a file that can't
+     be read or saved, and this folder can be saved in: `piece`, `piece/`, `piece/./`, `.` and
+     `piece/..` all work.
+   - What it did: searched for 9 s, and then exited with 2, with no report and nothing saved. The
+     message names no path: `bowls: (an invalid path, such as one with a name that's empty, . or
+     .., or contains a slash): the path or the operation is invalid`. The last piece stayed whole.
+
+### For the owner to decide
+- **Should the bowls settle for longer when the pumps are gentle?** README.md offers takes as the
+  way to judge a set over a whole day. But with gentle pumps, the two minutes that follow the 10 s
+  of settling have fewer chimes than the hours after them, however many takes there are. So the
+  chosen set would be somewhat busier than the report says. Each figure below is in chimes a minute,
+  with every bowl marked `always`. The ranges are over four runs, and with gentle pumps they don't
+  overlap.
+
+  | Plan | `--takes 100` | `--seconds 21600` |
+  |-|-|-|
+  | The example | 133 to 137 | 134 to 137 |
+  | The example, with both pumps at 5 cm/s | 28.0 to 28.4 | 30.3 to 30.8 |
+  | The example, with both pumps at 2 cm/s | 7.4 to 7.9 | 8.7 to 8.9 |
+  | 60 bowls of 10 to 30 cm in a 6 m pool, with one pump at 5 cm/s | 10.7 to 11.7 | 12.3 to 14.4 |
+
+- **Will you want long pieces from bowls that ring for a long time?** Ten minutes at 200 chimes a
+  minute, with rings of 20 s, took 22 s on four cores. Two minutes at 600 a minute took 38 s with
+  rings of 60 s, and 3 s with the default rings. At the first of those rates, six hours would take
+  about 13 minutes, with nothing printed meanwhile. I haven't counted it as a bug.
+
+### What I tried
+- The search against known answers. For 24 small plans with marks and takes, I ran every allowed
+  selection by itself, and the search tried just that many and found the top score. It found a
+  perfect set that was hidden among 20 or 100 mistuned bowls, six times out of six. With a wish for
+  tritones alone, it scored 62 and 76 where the hidden set scored 72. I also tried wishes of 1 to
+  3,000 chimes a minute in five pools, and 294 plans at exactly half cover or one bowl over.
+- NOTES.md's gap on missed selections. With the example's bowls in a 0.55 m pool, unlimited trials
+  reached 50,005 of 69,667, but the first 96 had already scored 100.
+- About 45 drifts of ten minutes to two hours, in pools of 0.3 to 30 m, with jets of 2 to 100 cm/s,
+  and pumps that face each other, cancel or ring the wall. No chime was outside the pool, and no
+  pair chimed twice within 0.2 s with one pump at 25 cm/s. Over six hours, in pools of up to 50 m,
+  the chimes didn't die out or run away.
+- The sound, measured from the WAV of a single knock, for eight pitches from C0 to B9. Each was
+  within about 2 cents, and 59 to 65 dB down after its `ring_seconds`. The knock was louder on its
+  own side. I also looked at the example's picture in a browser.
+- 4,610 plans with a field swapped for an odd value, or with the JSON damaged. None panicked, and
+  each chosen.json was its plan but for the marks.
+- About 60 ways to write the options and paths. `--out new/../other` gets "access is denied" if new/
+  doesn't exist, which is a fair refusal in misleading words.
+- One core against four, which gave the same bytes; a closed, full or slow standard output; a locked
+  folder; a folder that's moved during the search; a save that's suspended for 70 s; and the old
+  files' permissions, which were kept.
