@@ -754,3 +754,22 @@ test "a loop's wait comes after the takes' own, and the loop is heard again" wit
     expect saved_with_set("again") == saved_with_set("piece")
   })
 }
+
+// Returns the report, and the fingerprints of the four files in the folder.
+fn piece_from(command: Str, folder: Str) -> (Text, List<Text>) {
+  report = report_of(command)
+  names = ["chimes.wav", "contacts.csv", "pool.svg", "chosen.json"]
+  (report, names.map(name => fingerprint("{folder}/{name}")))
+}
+
+test "piece/. is the folder piece, and a plan that's in it still isn't replaced" with scenarios {
+  with_tool(() => {
+    write_five_bowls()
+    dotted = piece_from("plan.json --out piece/. --seconds 60 --seed 20", "piece")
+    expect dotted == piece_from("plan.json --out plain --seconds 60 --seed 20", "plain")
+    expect run_command("piece/chosen.json --out piece/. --seconds 60") == CommandResult {
+      exit_code: 2,
+      stderr: "bowls: piece/chosen.json: the output would replace this file\n",
+    }
+  })
+}
