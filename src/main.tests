@@ -773,3 +773,23 @@ test "piece/. is the folder piece, and a plan that's in it still isn't replaced"
     }
   })
 }
+
+test "however a folder is written, it gets the same piece, and its own plan is refused"
+    with scenarios {
+  with_tool(() => {
+    options = "--seconds 5 --trials 1"
+    plain = piece_from("plan.json --out plain {options}", "plain")
+
+    // Every ending of up to three steps that stay in the same place.
+    steps = ["", "/", "/."]
+    ending = each(steps) + each(steps) + each(steps)
+    (start, folder) =
+      each(("a", "a"), ("./a", "a"), ("a/.//b", "a/b"), ("plain/../a", "a"), (".", "."))
+    out = "--out {start}{ending} {options}"
+
+    // The first run makes the folder, and the second finds a piece there.
+    expect piece_from("plan.json {out}", folder) == plain
+    expect piece_from("plan.json {out}", folder) == plain
+    expect run_command("{folder}/chosen.json {out}").stderr.ends_with("would replace this file\n")
+  })
+}
