@@ -61,7 +61,7 @@ pub fn save(
   Performance { bowls, log } = performance
   mix = Mix.new(bowls, log, plan.pool.radius(), seconds, playback)
 
-  _lock = io.lock("{folder}/")
+  _lock = io.Folder.open_to_edit(folder).lock()
   for name in names { check_replaceable("{folder}/{name}") }
 
   // A run that was killed may have left its drafts.
