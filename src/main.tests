@@ -793,3 +793,95 @@ test "however a folder is written, it gets the same piece, and its own plan is r
     expect run_command("{folder}/chosen.json {out}").stderr.ends_with("would replace this file\n")
   })
 }
+
+// The five bowls' plan, with its wish written in this way.
+fn write_wish(rate: Str) {
+  write_five_bowls()
+  text = read_file("plan.json") else panic("it was written")
+  write_file("plan.json", text.replace(`"chimes_per_minute": 10`, `"chimes_per_minute": ` + rate))
+}
+
+test "a wish can be in tenths, or have a point or an exponent, and chosen.json keeps it"
+    with scenarios {
+  with_tool(() => {
+    (written, printed, density, score) = each(
+      ("45", "45", "20.0", "13.3"),
+      ("45.0", "45", "20.0", "13.3"),
+      ("4.5e1", "45", "20.0", "13.3"),
+      ("2.5", "2.5", "27.8", "18.5"),
+    )
+
+    write_wish(written)
+    expect report_of("plan.json --out piece --seconds 60 --seed 2") == """
+      trial  bowls  chimes/min  density  harmony  score
+          1      5         9.0     {density}     55.6   {score}  best
+
+      Trial 1 is the best, with a score of {score} out of 100.
+      It chimes 9.0 times a minute, and you asked for {printed}.
+
+      Float these 5 of your 5 bowls:
+        salad   26 cm  G4  8 chimes
+        soup    19 cm  C5  3 chimes
+        rice    15 cm  D5  2 chimes
+        tea     14 cm  E5   1 chime
+        noodle  22 cm  A4  4 chimes
+
+      The intervals that met:
+        major_second  4  not wanted
+        major_third   1
+        fourth        2
+        fifth         2
+
+      """
+
+    kept = read_file("piece/chosen.json") else panic("it was saved")
+    expect kept.contains("\"chimes_per_minute\": {written}\n")
+  })
+}
+
+test "a wish in tenths is scored over all of the takes" with scenarios {
+  with_tool(() => {
+    write_wish("16.4")
+    expect report_of("plan.json --out piece --seconds 60 --seed 39 --takes 3") == """
+      trial  bowls  chimes/min  density  harmony  score
+          1      5        16.0     97.6     91.7   91.5  best
+
+      Trial 1 is the best, with a score of 91.5 out of 100.
+      It chimes 16.0 times a minute, and you asked for 16.4.
+
+      Float these 5 of your 5 bowls:
+        salad   26 cm  G4  12 chimes
+        soup    19 cm  C5    1 chime
+        rice    15 cm  D5   6 chimes
+        tea     14 cm  E5   7 chimes
+        noodle  22 cm  A4   6 chimes
+
+      The intervals that met:
+        major_second  4  not wanted
+        minor_third   1
+        fourth        2
+        fifth         3
+        major_sixth   6
+
+      Take 1, seed 39: 18.0 chimes a minute, longest wait 9.7 s
+      Take 2, seed 40: 16.0 chimes a minute, longest wait 9.4 s, saved
+      Take 3, seed 41: 14.0 chimes a minute, longest wait 12.9 s
+
+      """
+  })
+}
+
+test "a wish that's finer than a tenth, or is out of range, is refused" with scenarios {
+  with_tool(() => {
+    (written, reason) = each(
+      ("2.55", "must be a whole number of tenths, from 1 to 100000"),
+      ("0.9", "must be 1 to 100000"),
+    )
+
+    write_wish(written)
+    expect run_command("plan.json --out piece --seconds 60 --seed 2") == CommandResult {
+      exit_code: 2,
+      stderr: "bowls: plan.json: line 6: wish.chimes_per_minute: {reason}\n",
+    }
+  })
+}
