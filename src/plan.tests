@@ -55,6 +55,44 @@ test "she can name the intervals that she wants" {
   expect refusal("40", `40, "intervals": []`) == "line 6: wish.intervals: must name an interval"
 }
 
+type WishTenths = Int where 10 <= it <= 1_000_000
+
+fn wish_from(written: Str) -> Text {
+  "{parse(small_plan.replace("40", written)).wish.chimes_per_minute}"
+}
+
+test "any wish in whole tenths is read exactly however it's written, and no finer one is" (
+  drawn: WishTenths,
+) {
+  tenths = each(drawn, 10, 1_000_000)
+  pointed = "{tenths / 10}.{tenths % 10}"
+  shortest = pointed.trim_suffix(".0")
+  zeros = "0".repeat(each(1, 30))
+  for written in [
+    shortest,
+    pointed,
+    pointed + zeros,
+    "{pointed}e{zeros}",
+    "{tenths}e-1",
+    "{tenths}{zeros}E-{zeros.size + 1}",
+    "0.{zeros}{tenths}e+{zeros.size + "{tenths}".size - 1}",
+  ] {
+    expect wish_from(written) == shortest
+  }
+
+  // A float couldn't tell the longest of these from the wish.
+  for finer in ["{pointed}5", "{pointed}{zeros}1", "{tenths}1e-2"] {
+    expect refusal("40", finer).contains("tenth")
+  }
+}
+
+test "a wish has to be a number from 1 to 100,000" {
+  written = each("0", "-0.0", "-45", "0.9", "100000.1", "1e99", "1e-99", `"45"`, "null", "[45]")
+  message = refusal("40", written)
+  expect message.starts_with("line 6: wish.chimes_per_minute: ")
+    and message.ends_with("1 to 100000")
+}
+
 test "a bowl can be marked always or never, and with no other word" {
   text = small_plan
     .replace(`"E5"`, `"E5", "float": "always"`)
