@@ -70,3 +70,5 @@ None.
 - A pool is 0.3 to 100 m wide, a bowl 4 to 100 cm, a pitch C0 to B9, a ring 0.1 to 60 s, a jet 0 to
   100 cm/s, and a wish 1 to 100,000 chimes a minute. Pumps that together drive the water at over
   200 cm/s are refused, and so is a field that the plan doesn't know.
+- A wish is a JSON number, so one in quotes is refused, like any other number in the plan. The report
+  gives it in its shortest form, such as 45 for 4.5e1, and chosen.json keeps it as it was written.

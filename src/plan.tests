@@ -57,19 +57,14 @@ test "she can name the intervals that she wants" {
 
 type WishTenths = Int where 10 <= it <= 1_000_000
 
-fn wish_from(written: Str) -> Text {
-  "{parse(small_plan.replace("40", written)).wish.chimes_per_minute}"
-}
-
 test "any wish in whole tenths is read exactly however it's written, and no finer one is" (
   drawn: WishTenths,
 ) {
   tenths = each(drawn, 10, 1_000_000)
   pointed = "{tenths / 10}.{tenths % 10}"
-  shortest = pointed.trim_suffix(".0")
   zeros = "0".repeat(each(1, 30))
   for written in [
-    shortest,
+    pointed.trim_suffix(".0"),
     pointed,
     pointed + zeros,
     "{pointed}e{zeros}",
@@ -77,7 +72,7 @@ test "any wish in whole tenths is read exactly however it's written, and no fine
     "{tenths}{zeros}E-{zeros.size + 1}",
     "0.{zeros}{tenths}e+{zeros.size + "{tenths}".size - 1}",
   ] {
-    expect wish_from(written) == shortest
+    expect parse(small_plan.replace("40", written)).wish.chimes_per_minute.units == tenths
   }
 
   // A float couldn't tell the longest of these from the wish.

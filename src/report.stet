@@ -16,10 +16,11 @@ pub fn summary(plan: Plan, piece: Piece, seconds: Seconds, playback: Playback) -
   best = piece.performance
   winner = piece.trials[piece.best]
   chimes = trial_rate(winner, seconds)
+  wished = plan.wish.chimes_per_minute.text().without_trailing_zeros()
   text = """
     {trial_table(piece, seconds)}
     Trial {piece.best + 1} is the best, with a score of {percent(winner.score.total)} out of 100.
-    It chimes {chimes} times a minute, and you asked for {plan.wish.chimes_per_minute}.
+    It chimes {chimes} times a minute, and you asked for {wished}.
 
     Float these {best.bowls.size} of your {plan.bowls.size} bowls:
     {bowl_table(best)}

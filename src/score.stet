@@ -21,12 +21,13 @@ pub fn score_of(takes: [Take], wish: Wish, seconds: Seconds) -> Score {
 
   claim result.chimes == takes.sum(each => each.chimes)
 
-  // Density is the rate that was heard over the wanted one, or the inverse if that's smaller.
-  spec all_wanted = wish.chimes_per_minute * seconds * takes.size
-  claim if 60 * result.chimes <= all_wanted {
-    is_rounded_up(result.density, whole * 60 * result.chimes, all_wanted)
+  // Density is the rate that was heard over the wanted one, or the inverse if that's smaller. The
+  // wish's units are tenths of a chime a minute, which are chimes in 600 s.
+  spec all_wanted = wish.chimes_per_minute.units * seconds * takes.size
+  claim if 600 * result.chimes <= all_wanted {
+    is_rounded_up(result.density, whole * 600 * result.chimes, all_wanted)
   } else {
-    is_rounded_up(result.density, whole * all_wanted, 60 * result.chimes)
+    is_rounded_up(result.density, whole * all_wanted, 600 * result.chimes)
   }
 
   // The total is density × (¼ + ¾ × harmony).
@@ -46,8 +47,9 @@ pub fn score_of(takes: [Take], wish: Wish, seconds: Seconds) -> Score {
 
 // Half as many chimes as she wants is as bad as twice as many.
 fn density_fit(chimes: Size, per_minute: ChimeRate, seconds: Int) -> Share {
-  heard = chimes * 60
-  wanted = per_minute * seconds
+  // Both are in 600ths of a chime, so that a wish in tenths needs no rounding.
+  heard = chimes * 600
+  wanted = per_minute.units * seconds
   (whole * min(heard, wanted)).ceil_div(max(heard, wanted))
 }
 

@@ -20,6 +20,14 @@ test "too few chimes and too many cost the same" {
   expect score_with(each(5, 20), 0).total == 500_000
 }
 
+test "a wish in tenths isn't rounded" {
+  log = List.filled(5, contact(0, 1))
+  (chimes_per_minute, density): (ChimeRate, Share) =
+    each((2.5, whole), (2.4, 960_000), (2.6, 961_539))
+  expect score_of_log(log, [bowl("C4"), bowl("G4")], Wish { chimes_per_minute }, 120).density
+    == density
+}
+
 test "unwanted intervals cost up to three quarters of the score" {
   expect score_with(6, 4) == Score { chimes: 10, density: whole, harmony: 600_000, total: 700_000 }
   expect score_with(0, 10).total == 250_000
