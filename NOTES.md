@@ -62,7 +62,8 @@ None.
 - The loudest sample is always 1 dB under full scale, so levels can't be compared between pieces.
 - In chosen.json, only the marks and the layout differ from the plan. A field that the plan left out
   is still left out. A run that would replace its own plan is refused, so chosen.json has to be run
-  into another folder.
+  into another folder. That goes for `< piece/chosen.json` too, but a plan that comes through a pipe
+  can't be traced to its file, so it's run.
 - A run replaces the four files in its folder, once it has written all the new ones in
   .bowls-drafts/ there. Until then, a full disk or Ctrl-C leaves the last piece whole, and so does a
   file that's read-only. If it stops in the moment when they're moved into place, the log may be

@@ -20,8 +20,15 @@ const names: List<Text> = [sound_name, picture_name, chosen_name, log_name]
 const drafts_name = ".bowls-drafts"
 
 pub fn would_replace(folder: Path, file: Path) -> Bool {
-  names.any(name => io.is_same_file(file, "{folder}/{name}"))
-    or io.is_within(file, "{folder}/{drafts_name}")
+  names.any(name => io.is_same_file(file, "{folder}/{name}")) or is_among_drafts(folder, file)
+}
+
+fn is_among_drafts(folder: Path, file: Path) -> Bool {
+  io.is_within(file, "{folder}/{drafts_name}") catch e {
+    // A pipe or a removed file can be read through /dev/fd, but it isn't in any folder.
+    _ = io.real_path(file) catch io.Error { reason: :missing, .. } { return false }
+    fail e
+  }
 }
 
 // `chosen` is the text of her plan, with the performance's bowls marked.
