@@ -885,3 +885,28 @@ test "a wish that's finer than a tenth, or is out of range, is refused" with sce
     }
   })
 }
+
+test "an unknown field is refused with its line, its place and any likely spelling" with scenarios {
+  with_tool(() => {
+    write_file(
+      "deep.json",
+      """
+        \{
+          "pool": \{"diameter_m": 1.5, "depth": 0.3, "pumps": []},
+          "wish": \{"chimes_per_minute": 10},
+          "bowls": []
+        }
+        """,
+    )
+    expect run_command("deep.json --out piece") == CommandResult {
+      exit_code: 2,
+      stderr: "bowls: deep.json: line 2: pool.depth: isn't allowed here\n",
+    }
+
+    write_file("typo.json", small_plan.replace("pitch", "pich"))
+    expect run_command("typo.json --out piece") == CommandResult {
+      exit_code: 2,
+      stderr: "bowls: typo.json: line 8: bowls[0].pich: isn't allowed here. Did you mean pitch?\n",
+    }
+  })
+}
