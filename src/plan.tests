@@ -20,7 +20,29 @@ test "a mistake is reported with its place" {
   expect refusal("C5", "H5").starts_with("line 9: bowls[1].pitch: must be a pitch")
   expect refusal("tea", `t\nea`) == "line 11: bowls[3].name: must be one line of text"
   expect refusal("-0.35", "-0.51") == "pool.pumps[0]: is outside the pool"
-  expect refusal("ring_seconds", "ring").starts_with("line 8: bowls[0].ring: ")
+  expect refusal("ring_seconds", "ring")
+    == "line 8: bowls[0].ring: isn't allowed here. Did you mean ring_seconds?"
+}
+
+test "any unknown field is refused in the same words, at the line of its name" (ending: Name) {
+  // The new field goes before this one, which is on this line and in this object.
+  (known, line, object) = each(
+    ("wish", 6, ""),
+    ("diameter_m", 3, "pool."),
+    ("heading_degrees", 4, "pool.pumps[0]."),
+    ("chimes_per_minute", 6, "wish."),
+    ("pitch", 8, "bowls[0]."),
+  )
+
+  value = each("1", "\n\n1", "\{\n\"a\": []\n}")
+  for (name, hint) in [
+    ("{known}x", ". Did you mean {known}?"),
+    (known.upper_ascii(), ". Did you mean {known}?"),
+    ("line 1: the name isn't allowed here. {ending}", ""),
+  ] {
+    expect refusal(json.quote(known), "{json.quote(name)}: {value}, {json.quote(known)}")
+      == "line {line}: {object}{name}: isn't allowed here{hint}"
+  }
 }
 
 // The sample, with a pool of this width and its pump at this place.
