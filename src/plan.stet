@@ -63,6 +63,9 @@ pub data BadPlan { message: Text }
 // The distance to a place that's exactly on the wall can round to a hair over the radius.
 const rounding_meters = 1e-9
 
+// What the JSON reader says of an unknown field.
+const not_allowed = "isn't allowed here"
+
 fn is_name(text: Str) -> Bool {
   not text.is_blank() and text.char_list().all(c => c >= ' ' and not c.is_unsafe_to_print())
 }
@@ -89,13 +92,26 @@ pub spec fn has_distinct_names(bowls: [Bowl]) -> Bool {
   }
 }
 
+// Gives the line, the field's place and what's wrong with it.
+fn describe_mistake(e: json.Error, text: Str) -> Text {
+  field = if e.path.is_empty() { "" } else { "{e.path}: " }
+  reason = "{e.reason}"
+
+  // Only its reason tells an unknown field from other mistakes, and it has the name's own line, as
+  // in "line 8: pich isn't allowed here. Did you mean pitch?". The offset is that of the value.
+  if reason.cut_text(not_allowed) is (start, some(hint)) {
+    return "{start.cut(':').0}: {field}{not_allowed}{hint}"
+  }
+
+  line = if e.offset is some(at) { "line {scan.position(text, at).line}: " } else { "" }
+  "{line}{field}{reason}"
+}
+
 pub fn parse(text: Str) -> Plan uses nothing {
   claim if succeeds { has_distinct_names(result.bowls) }
 
   plan = json.decode_strict<Plan>(text, accepts_non_finite: false) catch e {
-    line = if e.offset is some(at) { "line {scan.position(text, at).line}: " } else { "" }
-    field = if e.path.is_empty() { "" } else { "{e.path}: " }
-    fail BadPlan { message: "{line}{field}{e.reason}" }
+    fail BadPlan { message: describe_mistake(e, text) }
   }
 
   for index, pump in plan.pool.pumps {

@@ -35,14 +35,27 @@ test "any unknown field is refused in the same words, at the line of its name" (
   )
 
   value = each("1", "\n\n1", "\{\n\"a\": []\n}")
-  for (name, hint) in [
-    ("{known}x", ". Did you mean {known}?"),
-    (known.upper_ascii(), ". Did you mean {known}?"),
-    ("line 1: the name isn't allowed here. {ending}", ""),
-  ] {
-    expect refusal(json.quote(known), "{json.quote(name)}: {value}, {json.quote(known)}")
-      == "line {line}: {object}{name}: isn't allowed here{hint}"
+  for name in ["{known}x", known.upper_ascii(), "line 1: the name isn't allowed here. {ending}"] {
+    fields = "{json.quote(name)}: {value}, {json.quote(known)}"
+    hint = hint_for(small_plan.replace(json.quote(known), fields))
+    if not name.starts_with("line") { expect hint == ". Did you mean {known}?" }
+
+    // The place has the name as the plan spells it, escapes and all, up to 100 bytes.
+    spelled = json.quote(name).trim_prefix(`"`).trim_suffix(`"`)
+    shown = if spelled.size <= 100 { spelled } else { spelled.first_bytes(100) + "..." }
+    expect refusal(json.quote(known), fields)
+      == "line {line}: {object}{shown}: isn't allowed here{hint}"
   }
+}
+
+// The spelling that the JSON reader itself suggests for this plan's unknown field, if any.
+fn hint_for(text: Str) -> Text {
+  _ = json.decode_strict<Plan>(text) catch e {
+    reason = "{e.reason}"
+    return reason[(reason.find_bytes(". Did you mean ") else reason.size)..]
+  }
+
+  panic("the plan has an unknown field")
 }
 
 // The sample, with a pool of this width and its pump at this place.
