@@ -156,6 +156,30 @@ test "a crowd's log has each audible touch that follows a parting of 1 cm, and n
   expect expected.size > 50 and held_back > 50
 }
 
+// README.md gives these figures.
+test "the gentler the pump, the more knocks are silent after a first touch too soft to hear" {
+  (speed_cm_s, counts) = each((25.0, (6422, 12)), (3.0, (537, 66)), (2.0, (245, 78)))
+  pump = Pump { x_m: 0.0, y_m: -0.555, heading_degrees: 10.0, speed_cm_s }
+  current = Current.new(Pool { diameter_m: 1.5, pumps: [pump] })
+  bowls = List.filled(34, bowl("A4", 18.0))
+  var drift = Drift.new(current, bowls, 1)
+
+  // A knock is a pair's first touch that's hard enough to hear, since they last parted.
+  var knocked = Set<Pair>(), knocks = 0
+  for step in -1000..60_000 {
+    for touch in drift.move_bowls(step * 480) {
+      if touch.speed_um_s < 4000 or knocked.has(touch.pair) { continue }
+      knocked.add(touch.pair)
+      if step >= 0 { knocks += 1 }
+    }
+
+    knocked.retain(pair => gap(drift.floaters[pair.first], drift.floaters[pair.second]) < 0.01)
+  }
+
+  chimed = simulate_drift(current, bowls, 600, 1).size
+  expect (chimed, knocks - chimed) == counts
+}
+
 test "the log is in order, lies within the recording, and depends only on the seed" {
   log = simulate_drift(pool(30.0), crowd(), 10, 7)
   expect log.map(contact => contact.sample).is_sorted()
