@@ -180,6 +180,21 @@ test "the gentler the pump, the more knocks are silent after a first touch too s
   expect (chimed, knocks - chimed) == counts
 }
 
+const courtyard: [u8] = embed "../examples/courtyard.json"
+
+// README.md warns of this, with figures from longer runs of the same pool.
+test "short takes understate a gentle pool" {
+  set_time_limit(120s)
+  var given = plan.parse(courtyard.utf8_lossy())
+  for edit pump in given.pool.pumps { pump.speed_cm_s = 2.0 }
+  current = Current.new(given.pool)
+
+  (takes, seconds, rate): (Size, Seconds, Str) =
+    each((100, 120, "7.9"), (20, 600, "8.1"), (1, 10_800, "8.8"))
+  chimes = List.filled_by(takes, at => simulate_drift(current, given.bowls, seconds, 1 + at).size)
+  expect (60.0 * F64(chimes.sum()) / F64(takes * seconds)).to_fixed(1) == rate
+}
+
 test "the log is in order, lies within the recording, and depends only on the seed" {
   log = simulate_drift(pool(30.0), crowd(), 10, 7)
   expect log.map(contact => contact.sample).is_sorted()
