@@ -11,18 +11,21 @@ None.
 4. No trial that was run scored better, over all its takes, than the one that I'm given.
 5. A bowl's ring dies away by itself, overtones first, and the recording neither clips nor cuts it off.
    In a loop, a ring that reaches the end carries on from the start, as many times as it takes to fade.
-6. The same plan and options always give me the same piece.
+6. The same plan and options always give me the same piece, however the plan reaches the program and
+   however the folder is written.
 7. Every trial has all of my always bowls, and none of my never bowls.
 8. Running chosen.json with the saved take's seed, one take and the same `--seconds` and `--loop`
    gives the same sound and log, byte for byte.
 9. With `--loop`, the sound is exactly `--seconds` long, to the sample.
+10. A run that would replace its own plan is refused before the search, even with that file as
+    standard input.
 
 ## Other rules that a user would notice
 - Two bowls have parted once there's 1 cm of water between them. Until then they don't chime against
   each other, even if their first touch was too soft to hear, or a third bowl knocks them together.
-  In a crowded pool, a soft first touch silences under one knock in a hundred with a pump at 25 cm/s,
-  but about one in nine at 3 cm/s and one in four at 2 cm/s. The gap is measured 100 times a second,
-  once the wall and the other bowls have pushed back.
+  In a crowded pool, a soft first touch silences under one knock in a hundred with a pump at 25
+  cm/s, but about one in nine at 3 cm/s and one in four at 2 cm/s. The gap is measured 100 times a
+  second, once the wall and the other bowls have pushed back.
 - A touch at under 4 mm/s is too soft to hear, so it's neither logged nor rung. Nor is a touch of
   the pool's wall, which is taken to be soft.
 - The pool is always round. A 4 cm bowl that's caught between a 100 cm one and the wall can slip
@@ -62,9 +65,10 @@ None.
 - If no take of any trial chimes, nothing is saved.
 - The loudest sample is always 1 dB under full scale, so levels can't be compared between pieces.
 - In chosen.json, only the marks and the layout differ from the plan. A field that the plan left out
-  is still left out. A run that would replace its own plan is refused, so chosen.json has to be run
-  into another folder. That goes for `< piece/chosen.json` too, but a plan that comes through a pipe
-  can't be traced to its file, so it's run.
+  is still left out. By rule 10, chosen.json has to be run into another folder. But a plan that
+  comes through a pipe can't be traced to its file, so it's run.
+- A folder whose path has `..` after a folder that doesn't exist, such as `new/../piece`, is refused
+  before the search.
 - A run replaces the four files in its folder, once it has written all the new ones in
   .bowls-drafts/ there. Until then, a full disk or Ctrl-C leaves the last piece whole, and so does a
   file that's read-only. If it stops in the moment when they're moved into place, the log may be
@@ -72,5 +76,6 @@ None.
 - A pool is 0.3 to 100 m wide, a bowl 4 to 100 cm, a pitch C0 to B9, a ring 0.1 to 60 s, a jet 0 to
   100 cm/s, and a wish 1 to 100,000 chimes a minute. Pumps that together drive the water at over
   200 cm/s are refused, and so is a field that the plan doesn't know.
-- A wish is a JSON number, so one in quotes is refused, like any other number in the plan. The report
-  gives it in its shortest form, such as 45 for 4.5e1, and chosen.json keeps it as it was written.
+- A wish is a JSON number, so one in quotes is refused, like any other number in the plan. The
+  report gives it in its shortest form, such as 45 for 4.5e1, and chosen.json keeps it as it was
+  written.
