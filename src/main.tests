@@ -776,6 +776,7 @@ test "piece/. is the folder piece, and a plan that's in it still isn't replaced"
 
 test "however a folder is written, it gets the same piece, and its own plan is refused"
     with scenarios {
+  run_as_written()  // The shorter test of piece/. gets the damaged inputs.
   with_tool(() => {
     options = "--seconds 5 --trials 1"
     plain = piece_from("plan.json --out plain {options}", "plain")
