@@ -23,9 +23,9 @@ None.
 ## Other rules that a user would notice
 - Two bowls have parted once there's 1 cm of water between them. Until then they don't chime against
   each other, even if their first touch was too soft to hear, or a third bowl knocks them together.
-  In a crowded pool, a soft first touch silences under one knock in a hundred with a pump at 25
-  cm/s, but about one in nine at 3 cm/s and one in four at 2 cm/s. The gap is measured 100 times a
-  second, once the wall and the other bowls have pushed back.
+  In a crowded pool, a soft first touch silences under one knock in a hundred with a pump at
+  25 cm/s, but about one in nine at 3 cm/s and one in four at 2 cm/s. The gap is measured 100 times
+  a second, once the wall and the other bowls have pushed back.
 - A touch at under 4 mm/s is too soft to hear, so it's neither logged nor rung. Nor is a touch of
   the pool's wall, which is taken to be soft.
 - The pool is always round. A 4 cm bowl that's caught between a 100 cm one and the wall can slip
