@@ -24,6 +24,64 @@ fn with_tool(scene: fn()) {
   )
 }
 
+// Writes plan.json, with a 1.5 m pool. A bowl is given as "salad 26 G4", and may end with its mark.
+// `wish` is the chimes a minute, as they're to be spelled in the JSON.
+fn write_plan(bowls: [Str], wish: Str = "10") {
+  listed = bowls.map(bowl => {
+    words = bowl.words().list()
+    mark = if words.get(3) is some(word) { ", \"float\": \"{word}\"" } else { "" }
+    "\{\"name\": \"{words[0]}\", \"diameter_cm\": {words[1]}, \"pitch\": \"{words[2]}\"{mark}}"
+  })
+
+  write_file(
+    "plan.json",
+    """
+      \{
+        "pool": \{
+          "diameter_m": 1.5,
+          "pumps": [\{"x_m": 0, "y_m": -0.55, "heading_degrees": 10, "speed_cm_s": 25}]
+        },
+        "wish": \{"chimes_per_minute": {wish}},
+        "bowls": [{listed.join(", ")}]
+      }
+      """,
+  )
+}
+
+// Their marks leave one selection to try.
+const five_bowls: [Str] = [
+  "salad 26 G4 always",
+  "soup 19 C5 always",
+  "rice 15 D5 always",
+  "tea 14 E5 always",
+  "noodle 22 A4 always",
+]
+
+// Writes still.json, which is the small plan with its pump stopped.
+fn write_still_plan() {
+  write_file("still.json", small_plan.replace(`"speed_cm_s": 30`, `"speed_cm_s": 0`))
+}
+
+// Runs a command that has to succeed, and returns what it printed.
+fn report_of(command: Str) -> Text {
+  result = run_command(command)
+  expect result.exit_code == 0 and result.stderr == ""
+  result.stdout
+}
+
+// The four files of a piece.
+data Saved { sound: List<u8>, log: Text, picture: Text, chosen: Text }
+
+// Reads a piece back. The test fails if any of its files is missing.
+fn saved_in(folder: Str) -> Saved {
+  Saved {
+    sound: read_file_bytes("{folder}/chimes.wav") else panic("the sound was saved"),
+    log: read_file("{folder}/contacts.csv") else panic("the log was saved"),
+    picture: read_file("{folder}/pool.svg") else panic("the picture was saved"),
+    chosen: read_file("{folder}/chosen.json") else panic("the chosen set was saved"),
+  }
+}
+
 test "the trials and the choice are printed" with scenarios {
   with_tool(() => {
     result = run_command("plan.json -o out --seconds 20 --trials 3")
@@ -36,7 +94,7 @@ test "the trials and the choice are printed" with scenarios {
 
 test "a pool where nothing chimes is reported" with scenarios {
   with_tool(() => {
-    write_file("still.json", small_plan.replace("30", "0"))
+    write_still_plan()
     expect run_command("still.json -o out --seconds 2")
       == CommandResult { exit_code: 1, stderr: "bowls: {search.NoPiece.silence.message}\n" }
   })
@@ -77,22 +135,12 @@ test "the seeds can run up to the largest number, or up from the smallest" with 
   })
 }
 
-// Returns the saved sound and log.
-fn saved(folder: Str) -> (List<u8>?, Text?) {
-  (read_file_bytes("{folder}/chimes.wav"), read_file("{folder}/contacts.csv"))
-}
-
-fn saved_with_set(folder: Str) -> (List<u8>?, Text?, Text?) {
-  (sound, log) = saved(folder)
-  (sound, log, read_file("{folder}/chosen.json"))
-}
-
 test "the saved sound has the logged chimes, and nothing else" with scenarios {
   with_tool(() => {
     expect run_command("plan.json -o out --seconds 30 --trials 4").exit_code == 0
-    (some(wav), some(log)) = saved("out") else panic("both were saved")
-    sound = channel_of(wav, 0)
-    rows = csv.rows(log, ',')[1..]
+    saved = saved_in("out")
+    sound = channel_of(saved.sound, 0)
+    rows = csv.rows(saved.log, ',')[1..]
     starts = rows.map(row => row[0].to_int() else panic("a sample is a number"))
 
     // No bowl in this plan rings for longer than 0.64 s.
@@ -177,12 +225,12 @@ test "the saved sound is the saved log, played with each chime on its own side" 
     width = each(0.8, 1.2)
     given = write_busy_plan(width)
     expect run_command("busy.json -o out --seconds 15 --trials 4").exit_code == 0
-    (some(wav), some(rows)) = saved("out") else panic("both were saved")
-    log = read_log(rows, given)
+    saved = saved_in("out")
+    log = read_log(saved.log, given)
     expect log.all(chime => chime.bowls.size == 2)
     expect log.any(chime => chime.x < -width / 8.0) and log.any(chime => chime.x > width / 8.0)
 
-    expect_sound(wav, play(log, width, 15))
+    expect_sound(saved.sound, play(log, width, 15))
   })
 }
 
@@ -195,13 +243,13 @@ test "a loop is the saved log, with all that rings past its end laid over its st
     for edit bowl in given.bowls { bowl.ring_seconds = ring_seconds }
     write_file("busy.json", json.encode(given))
     expect run_command("busy.json -o out --seconds {seconds} --trials 4 --loop").exit_code == 0
-    (some(wav), some(rows)) = saved("out") else panic("both were saved")
+    saved = saved_in("out")
 
     length = seconds * 48_000
-    played = play(read_log(rows, given), 0.8, seconds)
+    played = play(read_log(saved.log, given), 0.8, seconds)
     expect played[0].size > length + 48_000
-    expect wav.size == 44 + 4 * length and wav.le32(40) == u32(4 * length)
-    expect_sound(wav, played.map(channel => {
+    expect saved.sound.size == 44 + 4 * length and saved.sound.le32(40) == u32(4 * length)
+    expect_sound(saved.sound, played.map(channel => {
       var looped = List.filled(length, 0.0)
       for at, value in channel { looped[at % length] += value }
       looped
@@ -224,7 +272,8 @@ test "the printed choice and the picture are those of the saved log" with scenar
   with_tool(() => {
     given = write_busy_plan(1.2)
     printed = run_command("busy.json -o out --seconds 6 --trials 11 --seed {each(1..4)}").stdout
-    log = read_log(saved("out").1 else panic("it was saved"), given)
+    saved = saved_in("out")
+    log = read_log(saved.log, given)
 
     // No trial's score is above the one that the saved log earns, and the best one's is the same.
     trials = printed.lines()[1..12].map(line => line.words().list())
@@ -242,11 +291,10 @@ test "the printed choice and the picture are those of the saved log" with scenar
     }
 
     // The picture has 600 pixels to a meter.
-    picture = read_file("out/pool.svg") else panic("it was saved")
-    expect picture.count("<circle cx='") == log.size
+    expect saved.picture.count("<circle cx='") == log.size
     for chime in log {
       (x, y) = (400.0 + 600.0 * chime.x, 400.0 - 600.0 * chime.y)
-      expect picture.contains("<circle cx='{x.to_fixed(1)}' cy='{y.to_fixed(1)}'")
+      expect saved.picture.contains("<circle cx='{x.to_fixed(1)}' cy='{y.to_fixed(1)}'")
     }
   })
 }
@@ -256,7 +304,7 @@ test "the same options give the same piece, and another seed gives another" with
     options = "plan.json --seconds 10 --trials 2"
     expect run_command("{options} -o a") == run_command("{options} -o b")
     expect run_command("{options} -o c --seed 2").exit_code == 0
-    expect saved("a") == saved("b") and saved("a").1 != saved("c").1
+    expect saved_in("a") == saved_in("b") and saved_in("a").log != saved_in("c").log
   })
 }
 
@@ -267,7 +315,7 @@ test "the kept set is the printed one, and running it gives the same sound and l
     printed = report_of("busy.json -o out --seconds 6 --trials 11 --takes {takes} --seed {seed}")
     listed =
       printed.lines().filter(line => line.contains(" cm ")).map(line => line.words().list()[0])
-    kept = plan.parse(read_file("out/chosen.json") else panic("it was saved"))
+    kept = plan.parse(saved_in("out").chosen)
     bowls =
       given.bowls.map(bowl => marked(bowl, if listed.has(bowl.name) { :always } else { :never }))
     expect kept == Plan { ..given, bowls }
@@ -281,7 +329,7 @@ test "the kept set is the printed one, and running it gives the same sound and l
 
     again = report_of("out/chosen.json -o again --seconds 6 --seed {saved_seed}")
     expect again.lines()[2] == ""
-    expect saved_with_set("again") == saved_with_set("out")
+    expect saved_in("again") == saved_in("out")
   })
 }
 
@@ -302,6 +350,11 @@ test "the output doesn't replace the plan" with scenarios {
 const older_run = "plan.json -o out --seconds 5 --trials 1 --seed 1"
 const newer_run = "no_tea.json -o out --seconds 5 --trials 1 --seed 2"
 
+// A run that's cut short may leave out/ with no log, but a log is only ever beside its own piece.
+fn has_no_log_or_one_of(pieces: [Saved]) -> Bool {
+  read_file("out/contacts.csv") is none or pieces.has(saved_in("out"))
+}
+
 test "two runs into one folder leave the files of one of them" with scenarios {
   with_tool(() => check_concurrent(older_run, newer_run))
 }
@@ -309,18 +362,17 @@ test "two runs into one folder leave the files of one of them" with scenarios {
 test "a run that can't save leaves no log beside the wrong sound or set" with scenarios {
   with_tool(() => {
     expect run_command(newer_run).exit_code == 0
-    newer = saved_with_set("out")
+    newer = saved_in("out")
     expect run_command(older_run).exit_code == 0
-    older = saved_with_set("out")
+    older = saved_in("out")
 
     scenarios.set_disk_fault(:error_after(each(0..20)), optional: true)
     exit_code = run_command(newer_run).exit_code
     scenarios.set_disk_fault(:ok)
-    left = saved_with_set("out")
     expect if exit_code == 0 {
-      left == newer
+      saved_in("out") == newer
     } else {
-      exit_code == 2 and (left.1 is none or left == older or left == newer)
+      exit_code == 2 and has_no_log_or_one_of([older, newer])
     }
   })
 }
@@ -328,79 +380,55 @@ test "a run that can't save leaves no log beside the wrong sound or set" with sc
 test "a run that finds the disk full leaves the last piece alone" with scenarios {
   with_tool(() => {
     expect run_command(older_run).exit_code == 0
-    older = saved_with_set("out")
+    older = saved_in("out")
 
     scenarios.set_disk_fault(:full)
     expect run_command(newer_run).exit_code == 2
     scenarios.set_disk_fault(:ok)
-    expect saved_with_set("out") == older
+    expect saved_in("out") == older
   })
 }
 
 test "a kill or a power cut leaves no log beside the wrong sound or set" with scenarios {
   with_tool(() => {
     expect run_command(newer_run).exit_code == 0
-    newer = saved_with_set("out")
+    newer = saved_in("out")
     expect run_command(older_run).exit_code == 0
-    older = saved_with_set("out")
-    expect older.0 != newer.0 and older.1 != newer.1 and older.2 != newer.2
+    older = saved_in("out")
+    expect older.sound != newer.sound and older.log != newer.log and older.chosen != newer.chosen
 
     exit_code = simulate(() => run_command(newer_run).exit_code)
     scenarios.power_loss()
-    left = saved_with_set("out")
     expect if exit_code == 0 {
-      left == newer
+      saved_in("out") == newer
     } else {
-      left.1 is none or left == older or left == newer
+      has_no_log_or_one_of([older, newer])
     }
 
     // Whatever was left, the next run replaces it.
-    expect run_command(newer_run).exit_code == 0 and saved_with_set("out") == newer
+    expect run_command(newer_run).exit_code == 0 and saved_in("out") == newer
   })
 }
 
 test "a run in which nothing chimes leaves the last piece alone" with scenarios {
   with_tool(() => {
     expect run_command(older_run).exit_code == 0
-    (older, picture) = (saved_with_set("out"), read_file("out/pool.svg"))
-    write_file("still.json", small_plan.replace("30", "0"))
+    older = saved_in("out")
+    write_still_plan()
     expect run_command("still.json -o out --seconds 2").exit_code == 1
-    expect saved_with_set("out") == older and read_file("out/pool.svg") == picture
+    expect saved_in("out") == older
   })
-}
-
-// Writes plan.json, with a 1.5 m pool. A bowl is given as "salad 26 G4", and may end with its mark.
-fn write_plan(chimes_per_minute: Int, bowls: [Str]) {
-  listed = bowls.map(bowl => {
-    words = bowl.words().list()
-    mark = if words.get(3) is some(word) { ", \"float\": \"{word}\"" } else { "" }
-    "\{\"name\": \"{words[0]}\", \"diameter_cm\": {words[1]}, \"pitch\": \"{words[2]}\"{mark}}"
-  })
-
-  write_file(
-    "plan.json",
-    """
-      \{
-        "pool": \{
-          "diameter_m": 1.5,
-          "pumps": [\{"x_m": 0, "y_m": -0.55, "heading_degrees": 10, "speed_cm_s": 25}]
-        },
-        "wish": \{"chimes_per_minute": {chimes_per_minute}},
-        "bowls": [{listed.join(", ")}]
-      }
-      """,
-  )
 }
 
 test "marks that allow no selection are reported" with scenarios {
   with_tool(() => {
-    write_plan(6, ["basin 100 C3 always", "tub 40 G3 always", "soup 19 C5", "tea 14 E5"])
+    write_plan(["basin 100 C3 always", "tub 40 G3 always", "soup 19 C5", "tea 14 E5"], wish: "6")
     expect run_command("plan.json --out piece") == CommandResult {
       exit_code: 1,
       stderr: "bowls: the bowls that are marked always cover more than half of the pool\n",
     }
 
-    write_plan(6, ["salad 26 G4 never", "soup 19 C5", "tea 14 E5 never"])
+    write_plan(["salad 26 G4 never", "soup 19 C5", "tea 14 E5 never"], wish: "6")
     expect run_command("plan.json --out piece") == CommandResult {
       exit_code: 1,
       stderr: "bowls: it takes two bowls that together cover no more than half of the pool\n",
@@ -410,30 +438,27 @@ test "marks that allow no selection are reported" with scenarios {
 
 test "a mark with another word is refused" with scenarios {
   with_tool(() => {
-    write_plan(6, ["salad 26 G4 sometimes", "soup 19 C5", "tea 14 E5"])
+    write_plan(["salad 26 G4 sometimes", "soup 19 C5", "tea 14 E5"], wish: "6")
     result = run_command("plan.json --out piece")
     expect result.exit_code == 2 and result.stdout == ""
     expect result.stderr.starts_with("bowls: plan.json: line 7: bowls[0].float: ")
   })
 }
 
-fn report_of(command: Str) -> Text {
-  result = run_command(command)
-  expect result.exit_code == 0 and result.stderr == ""
-  result.stdout
-}
-
 test "a set is judged over four takes, and its saved take is heard again" with scenarios {
   with_tool(() => {
-    write_plan(6, [
-      "cracked 30 C4 never",
-      "salad 26 G4 always",
-      "soup 19 C5 always",
-      "rice 15 D5 always",
-      "lent_out 17 B4 never",
-      "tea 14 E5 always",
-      "noodle 22 A4 always",
-    ])
+    write_plan(
+      [
+        "cracked 30 C4 never",
+        "salad 26 G4 always",
+        "soup 19 C5 always",
+        "rice 15 D5 always",
+        "lent_out 17 B4 never",
+        "tea 14 E5 always",
+        "noodle 22 A4 always",
+      ],
+      wish: "6",
+    )
 
     expect report_of("plan.json --out piece --seconds 60 --seed 7 --takes 4") == """
       trial  bowls  chimes/min  density  harmony  score
@@ -482,22 +507,21 @@ test "a set is judged over four takes, and its saved take is heard again" with s
 
       """
 
-    kept = saved_with_set("piece")
-    expect saved_with_set("again") == kept
-    expect read_file("again/pool.svg") == read_file("piece/pool.svg")
+    kept = saved_in("piece")
+    expect saved_in("again") == kept
 
     expect run_command("piece/chosen.json --out piece --seconds 60") == CommandResult {
       exit_code: 2,
       stderr: "bowls: piece/chosen.json: the output would replace this file\n",
     }
 
-    expect saved_with_set("piece") == kept
+    expect saved_in("piece") == kept
   })
 }
 
 test "silent takes count in the score, but aren't saved" with scenarios {
   with_tool(() => {
-    write_plan(1, ["salad 26 G4", "cracked 30 C4 never", "soup 19 C5 always"])
+    write_plan(["salad 26 G4", "cracked 30 C4 never", "soup 19 C5 always"], wish: "1")
 
     expect report_of("plan.json --out piece --seconds 60 --seed 6 --takes 5") == """
       trial  bowls  chimes/min  density  harmony  score
@@ -526,14 +550,17 @@ test "silent takes count in the score, but aren't saved" with scenarios {
 test "a bowl that can't fit beside the always bowls is left out, and a tie saves the first take"
     with scenarios {
   with_tool(() => {
-    write_plan(8, [
-      "salad 26 G4 always",
-      "soup 19 C5 always",
-      "basin 100 C3",
-      "rice 15 D5 always",
-      "tea 14 E5 always",
-      "noodle 22 A4 always",
-    ])
+    write_plan(
+      [
+        "salad 26 G4 always",
+        "soup 19 C5 always",
+        "basin 100 C3",
+        "rice 15 D5 always",
+        "tea 14 E5 always",
+        "noodle 22 A4 always",
+      ],
+      wish: "8",
+    )
 
     expect report_of("plan.json --out piece --seconds 60 --seed 4 --takes 2") == """
       trial  bowls  chimes/min  density  harmony  score
@@ -568,49 +595,40 @@ test "--loop is in the help, and takes no value" with scenarios {
   })
 }
 
-fn write_five_bowls() {
-  write_plan(10, [
-    "salad 26 G4 always",
-    "soup 19 C5 always",
-    "rice 15 D5 always",
-    "tea 14 E5 always",
-    "noodle 22 A4 always",
-  ])
-}
-
 // The start of a file's SHA-256.
-fn fingerprint(path: Str) -> Text {
-  codec.hex(sha256.sha256(read_file_bytes(path) else panic("it was saved"))[..8])
-}
+fn fingerprint(file: [u8]) -> Text { codec.hex(sha256.sha256(file)[..8]) }
 
-test "without --loop the files are as they were before it, and with it only the sound differs"
+test "a piece's four files are known byte for byte, and --loop changes only the sound"
     with scenarios {
   with_tool(() => {
-    write_five_bowls()
+    write_plan(five_bowls)
     is_loop = each(false, true)
     option = if is_loop { " --loop" } else { "" }
 
     // The saved take's last chime is at 59.2 s, and rings past the end.
     _ = report_of("plan.json --out piece --seconds 60 --seed 7 --takes 4{option}")
-    expect (fingerprint("piece/chimes.wav") == "2d40cb91e12fb6c5") == not is_loop
-    expect fingerprint("piece/contacts.csv") == "0c6ceef8a3ea4fcf"
-    expect fingerprint("piece/pool.svg") == "8a92e3c6ff4c705f"
-    expect fingerprint("piece/chosen.json") == "3ecad6c149817be3"
+    saved = saved_in("piece")
+    expect (fingerprint(saved.sound) == "2d40cb91e12fb6c5") == not is_loop
+    expect fingerprint(saved.log) == "0c6ceef8a3ea4fcf"
+    expect fingerprint(saved.picture) == "8a92e3c6ff4c705f"
+    expect fingerprint(saved.chosen) == "3ecad6c149817be3"
   })
 }
 
 test "a loop in which nothing chimes is reported, and isn't saved" with scenarios {
   with_tool(() => {
-    write_five_bowls()
+    write_plan(five_bowls)
     expect run_command("plan.json --out piece --loop --seconds 20 --seed 15")
       == CommandResult { exit_code: 1, stderr: "bowls: {search.NoPiece.silence.message}\n" }
-    expect saved_with_set("piece") == (none, none, none)
+    for name in ["chimes.wav", "contacts.csv", "pool.svg", "chosen.json"] {
+      expect read_file_bytes("piece/{name}") is none
+    }
   })
 }
 
 test "a loop's report is the usual one, and then its longest wait" with scenarios {
   with_tool(() => {
-    write_five_bowls()
+    write_plan(five_bowls)
     usual = report_of("plan.json --out piece --seconds 60 --seed 20")
     expect usual == """
       trial  bowls  chimes/min  density  harmony  score
@@ -641,7 +659,7 @@ test "a loop's report is the usual one, and then its longest wait" with scenario
 
 test "a loop of another take has its own longest wait" with scenarios {
   with_tool(() => {
-    write_five_bowls()
+    write_plan(five_bowls)
     expect report_of("plan.json --out piece --seconds 60 --seed 2 --loop") == """
       trial  bowls  chimes/min  density  harmony  score
           1      5         9.0     90.0     55.6   60.0  best
@@ -670,7 +688,7 @@ test "a loop of another take has its own longest wait" with scenarios {
 
 test "a loop with a single collision waits for all of its seconds" with scenarios {
   with_tool(() => {
-    write_five_bowls()
+    write_plan(five_bowls)
     expect report_of("plan.json --out piece --seconds 60 --seed 15 --loop") == """
       trial  bowls  chimes/min  density  harmony  score
           1      5         1.0     10.0    100.0   10.0  best
@@ -696,7 +714,7 @@ test "a loop with a single collision waits for all of its seconds" with scenario
 
 test "a loop's wait comes after the takes' own, and the loop is heard again" with scenarios {
   with_tool(() => {
-    write_five_bowls()
+    write_plan(five_bowls)
     expect report_of("plan.json --out piece --seconds 60 --seed 39 --takes 3 --loop") == """
       trial  bowls  chimes/min  density  harmony  score
           1      5        16.0     62.5     91.7   58.6  best
@@ -751,22 +769,16 @@ test "a loop's wait comes after the takes' own, and the loop is heard again" wit
 
       """
 
-    expect saved_with_set("again") == saved_with_set("piece")
+    expect saved_in("again") == saved_in("piece")
   })
-}
-
-// Returns the report, and the fingerprints of the four files in the folder.
-fn piece_from(command: Str, folder: Str) -> (Text, List<Text>) {
-  report = report_of(command)
-  names = ["chimes.wav", "contacts.csv", "pool.svg", "chosen.json"]
-  (report, names.map(name => fingerprint("{folder}/{name}")))
 }
 
 test "piece/. is the folder piece, and a plan that's in it still isn't replaced" with scenarios {
   with_tool(() => {
-    write_five_bowls()
-    dotted = piece_from("plan.json --out piece/. --seconds 60 --seed 20", "piece")
-    expect dotted == piece_from("plan.json --out plain --seconds 60 --seed 20", "plain")
+    write_plan(five_bowls)
+    dotted = report_of("plan.json --out piece/. --seconds 60 --seed 20")
+    expect dotted == report_of("plan.json --out plain --seconds 60 --seed 20")
+    expect saved_in("piece") == saved_in("plain")
     expect run_command("piece/chosen.json --out piece/. --seconds 60") == CommandResult {
       exit_code: 2,
       stderr: "bowls: piece/chosen.json: the output would replace this file\n",
@@ -779,7 +791,8 @@ test "however a folder is written, it gets the same piece, and its own plan is r
   run_as_written()  // The shorter test of piece/. gets the damaged inputs.
   with_tool(() => {
     options = "--seconds 5 --trials 1"
-    plain = piece_from("plan.json --out plain {options}", "plain")
+    plain_report = report_of("plan.json --out plain {options}")
+    plain = saved_in("plain")
 
     // Every ending of up to three steps that stay in the same place.
     steps = ["", "/", "/."]
@@ -789,17 +802,10 @@ test "however a folder is written, it gets the same piece, and its own plan is r
     out = "--out {start}{ending} {options}"
 
     // The first run makes the folder, and the second finds a piece there.
-    expect piece_from("plan.json {out}", folder) == plain
-    expect piece_from("plan.json {out}", folder) == plain
+    expect report_of("plan.json {out}") == plain_report and saved_in(folder) == plain
+    expect report_of("plan.json {out}") == plain_report and saved_in(folder) == plain
     expect run_command("{folder}/chosen.json {out}").stderr.ends_with("would replace this file\n")
   })
-}
-
-// The five bowls' plan, with its wish written in this way.
-fn write_wish(rate: Str) {
-  write_five_bowls()
-  text = read_file("plan.json") else panic("it was written")
-  write_file("plan.json", text.replace(`"chimes_per_minute": 10`, `"chimes_per_minute": ` + rate))
 }
 
 test "a wish can be in tenths, or have a point or an exponent, and chosen.json keeps it"
@@ -812,7 +818,7 @@ test "a wish can be in tenths, or have a point or an exponent, and chosen.json k
       ("2.5", "2.5", "27.8", "18.5"),
     )
 
-    write_wish(written)
+    write_plan(five_bowls, wish: written)
     expect report_of("plan.json --out piece --seconds 60 --seed 2") == """
       trial  bowls  chimes/min  density  harmony  score
           1      5         9.0     {density}     55.6   {score}  best
@@ -835,14 +841,13 @@ test "a wish can be in tenths, or have a point or an exponent, and chosen.json k
 
       """
 
-    kept = read_file("piece/chosen.json") else panic("it was saved")
-    expect kept.contains("\"chimes_per_minute\": {written}\n")
+    expect saved_in("piece").chosen.contains("\"chimes_per_minute\": {written}\n")
   })
 }
 
 test "a wish in tenths is scored over all of the takes" with scenarios {
   with_tool(() => {
-    write_wish("16.4")
+    write_plan(five_bowls, wish: "16.4")
     expect report_of("plan.json --out piece --seconds 60 --seed 39 --takes 3") == """
       trial  bowls  chimes/min  density  harmony  score
           1      5        16.0     97.6     91.7   91.5  best
@@ -879,7 +884,7 @@ test "a wish that's finer than a tenth, or is out of range, is refused" with sce
       ("0.9", "must be 1 to 100000"),
     )
 
-    write_wish(written)
+    write_plan(five_bowls, wish: written)
     expect run_command("plan.json --out piece --seconds 60 --seed 2") == CommandResult {
       exit_code: 2,
       stderr: "bowls: plan.json: line 6: wish.chimes_per_minute: {reason}\n",
