@@ -7,6 +7,9 @@ import server/scenarios {
   CommandResult, check_concurrent, read_file, read_file_bytes, run_command, write_file,
 }
 import sha256
+import ./end_to_end/known_reports {
+  Report, five_bowls_seed_15, five_bowls_seed_2, five_bowls_seed_20, five_bowls_three_takes,
+}
 import ./plan { Bowl, Plan }
 import ./samples { channel_of, chromatic_bowls, marked, plan_with, small_plan, strength }
 import ./voice { Voice }
@@ -460,52 +463,47 @@ test "a set is judged over four takes, and its saved take is heard again" with s
       wish: "6",
     )
 
-    expect report_of("plan.json --out piece --seconds 60 --seed 7 --takes 4") == """
-      trial  bowls  chimes/min  density  harmony  score
-          1      5         9.0     66.7     61.1   47.2  best
+    four_takes = Report {
+      bowls: 5,
+      wish: "6",
+      rate: "9.0",
+      density: "66.7",
+      harmony: "61.1",
+      score: "47.2",
+      heard: """
+        Float these 5 of your 7 bowls:
+          salad   26 cm  G4  6 chimes
+          soup    19 cm  C5  4 chimes
+          rice    15 cm  D5   1 chime
+          tea     14 cm  E5  2 chimes
+          noodle  22 cm  A4  7 chimes
 
-      Trial 1 is the best, with a score of 47.2 out of 100.
-      It chimes 9.0 times a minute, and you asked for 6.
+        The intervals that met:
+          major_second  7  not wanted
+          minor_third   1
+          major_third   2
+        """,
+      takes: """
+        Take 1, seed 7: 14.0 chimes a minute, longest wait 8.6 s
+        Take 2, seed 8: 10.0 chimes a minute, longest wait 13.0 s, saved
+        Take 3, seed 9: 7.0 chimes a minute, longest wait 13.4 s
+        Take 4, seed 10: 5.0 chimes a minute, longest wait 26.5 s
+        """,
+    }
 
-      Float these 5 of your 7 bowls:
-        salad   26 cm  G4  6 chimes
-        soup    19 cm  C5  4 chimes
-        rice    15 cm  D5   1 chime
-        tea     14 cm  E5  2 chimes
-        noodle  22 cm  A4  7 chimes
+    expect report_of("plan.json --out piece --seconds 60 --seed 7 --takes 4") == four_takes.text()
 
-      The intervals that met:
-        major_second  7  not wanted
-        minor_third   1
-        major_third   2
+    // The same chimes are heard, but they're now scored by themselves.
+    alone = Report {
+      ..four_takes,
+      rate: "10.0",
+      density: "60.0",
+      harmony: "30.0",
+      score: "28.5",
+      takes: none,
+    }
 
-      Take 1, seed 7: 14.0 chimes a minute, longest wait 8.6 s
-      Take 2, seed 8: 10.0 chimes a minute, longest wait 13.0 s, saved
-      Take 3, seed 9: 7.0 chimes a minute, longest wait 13.4 s
-      Take 4, seed 10: 5.0 chimes a minute, longest wait 26.5 s
-
-      """
-
-    expect report_of("piece/chosen.json --out again --seconds 60 --seed 8") == """
-      trial  bowls  chimes/min  density  harmony  score
-          1      5        10.0     60.0     30.0   28.5  best
-
-      Trial 1 is the best, with a score of 28.5 out of 100.
-      It chimes 10.0 times a minute, and you asked for 6.
-
-      Float these 5 of your 7 bowls:
-        salad   26 cm  G4  6 chimes
-        soup    19 cm  C5  4 chimes
-        rice    15 cm  D5   1 chime
-        tea     14 cm  E5  2 chimes
-        noodle  22 cm  A4  7 chimes
-
-      The intervals that met:
-        major_second  7  not wanted
-        minor_third   1
-        major_third   2
-
-      """
+    expect report_of("piece/chosen.json --out again --seconds 60 --seed 8") == alone.text()
 
     kept = saved_in("piece")
     expect saved_in("again") == kept
@@ -523,27 +521,31 @@ test "silent takes count in the score, but aren't saved" with scenarios {
   with_tool(() => {
     write_plan(["salad 26 G4", "cracked 30 C4 never", "soup 19 C5 always"], wish: "1")
 
-    expect report_of("plan.json --out piece --seconds 60 --seed 6 --takes 5") == """
-      trial  bowls  chimes/min  density  harmony  score
-          1      2         0.8     80.0    100.0   80.0  best
+    expected = Report {
+      bowls: 2,
+      wish: "1",
+      rate: "0.8",
+      density: "80.0",
+      harmony: "100.0",
+      score: "80.0",
+      heard: """
+        Float these 2 of your 3 bowls:
+          salad  26 cm  G4  2 chimes
+          soup   19 cm  C5  2 chimes
 
-      Trial 1 is the best, with a score of 80.0 out of 100.
-      It chimes 0.8 times a minute, and you asked for 1.
+        The intervals that met:
+          fourth  2
+        """,
+      takes: """
+        Take 1, seed 6: 0.0 chimes a minute, longest wait 60.0 s
+        Take 2, seed 7: 0.0 chimes a minute, longest wait 60.0 s
+        Take 3, seed 8: 0.0 chimes a minute, longest wait 60.0 s
+        Take 4, seed 9: 2.0 chimes a minute, longest wait 42.9 s, saved
+        Take 5, seed 10: 2.0 chimes a minute, longest wait 38.8 s
+        """,
+    }
 
-      Float these 2 of your 3 bowls:
-        salad  26 cm  G4  2 chimes
-        soup   19 cm  C5  2 chimes
-
-      The intervals that met:
-        fourth  2
-
-      Take 1, seed 6: 0.0 chimes a minute, longest wait 60.0 s
-      Take 2, seed 7: 0.0 chimes a minute, longest wait 60.0 s
-      Take 3, seed 8: 0.0 chimes a minute, longest wait 60.0 s
-      Take 4, seed 9: 2.0 chimes a minute, longest wait 42.9 s, saved
-      Take 5, seed 10: 2.0 chimes a minute, longest wait 38.8 s
-
-      """
+    expect report_of("plan.json --out piece --seconds 60 --seed 6 --takes 5") == expected.text()
   })
 }
 
@@ -562,29 +564,33 @@ test "a bowl that can't fit beside the always bowls is left out, and a tie saves
       wish: "8",
     )
 
-    expect report_of("plan.json --out piece --seconds 60 --seed 4 --takes 2") == """
-      trial  bowls  chimes/min  density  harmony  score
-          1      5         9.0     88.9     83.3   77.8  best
+    expected = Report {
+      bowls: 5,
+      wish: "8",
+      rate: "9.0",
+      density: "88.9",
+      harmony: "83.3",
+      score: "77.8",
+      heard: """
+        Float these 5 of your 6 bowls:
+          salad   26 cm  G4  3 chimes
+          soup    19 cm  C5  4 chimes
+          rice    15 cm  D5  7 chimes
+          tea     14 cm  E5  2 chimes
+          noodle  22 cm  A4  4 chimes
 
-      Trial 1 is the best, with a score of 77.8 out of 100.
-      It chimes 9.0 times a minute, and you asked for 8.
+        The intervals that met:
+          major_second  3  not wanted
+          fourth        3
+          fifth         4
+        """,
+      takes: """
+        Take 1, seed 4: 10.0 chimes a minute, longest wait 11.5 s, saved
+        Take 2, seed 5: 8.0 chimes a minute, longest wait 21.6 s
+        """,
+    }
 
-      Float these 5 of your 6 bowls:
-        salad   26 cm  G4  3 chimes
-        soup    19 cm  C5  4 chimes
-        rice    15 cm  D5  7 chimes
-        tea     14 cm  E5  2 chimes
-        noodle  22 cm  A4  4 chimes
-
-      The intervals that met:
-        major_second  3  not wanted
-        fourth        3
-        fifth         4
-
-      Take 1, seed 4: 10.0 chimes a minute, longest wait 11.5 s, saved
-      Take 2, seed 5: 8.0 chimes a minute, longest wait 21.6 s
-
-      """
+    expect report_of("plan.json --out piece --seconds 60 --seed 4 --takes 2") == expected.text()
   })
 }
 
@@ -626,149 +632,35 @@ test "a loop in which nothing chimes is reported, and isn't saved" with scenario
   })
 }
 
-test "a loop's report is the usual one, and then its longest wait" with scenarios {
+test "a loop's report is the usual one, and then its own take's longest wait" with scenarios {
   with_tool(() => {
     write_plan(five_bowls)
-    usual = report_of("plan.json --out piece --seconds 60 --seed 20")
-    expect usual == """
-      trial  bowls  chimes/min  density  harmony  score
-          1      5        15.0     66.7     33.3   33.3  best
-
-      Trial 1 is the best, with a score of 33.3 out of 100.
-      It chimes 15.0 times a minute, and you asked for 10.
-
-      Float these 5 of your 5 bowls:
-        salad   26 cm  G4  4 chimes
-        soup    19 cm  C5  8 chimes
-        rice    15 cm  D5  8 chimes
-        tea     14 cm  E5  2 chimes
-        noodle  22 cm  A4  8 chimes
-
-      The intervals that met:
-        major_second  10  not wanted
-        minor_third    2
-        major_third    1
-        fourth         2
-
-      """
-
-    expect report_of("plan.json --out piece --seconds 60 --seed 20 --loop")
-      == "{usual}\nThe loop's longest wait is 15.8 s.\n"
-  })
-}
-
-test "a loop of another take has its own longest wait" with scenarios {
-  with_tool(() => {
-    write_plan(five_bowls)
-    expect report_of("plan.json --out piece --seconds 60 --seed 2 --loop") == """
-      trial  bowls  chimes/min  density  harmony  score
-          1      5         9.0     90.0     55.6   60.0  best
-
-      Trial 1 is the best, with a score of 60.0 out of 100.
-      It chimes 9.0 times a minute, and you asked for 10.
-
-      Float these 5 of your 5 bowls:
-        salad   26 cm  G4  8 chimes
-        soup    19 cm  C5  3 chimes
-        rice    15 cm  D5  2 chimes
-        tea     14 cm  E5   1 chime
-        noodle  22 cm  A4  4 chimes
-
-      The intervals that met:
-        major_second  4  not wanted
-        major_third   1
-        fourth        2
-        fifth         2
-
-      The loop's longest wait is 17.6 s.
-
-      """
+    (seed, usual, loop_wait) =
+      each((20, five_bowls_seed_20, "15.8"), (2, five_bowls_seed_2, "17.6"))
+    command = "plan.json --out piece --seconds 60 --seed {seed}"
+    expect report_of(command) == usual.text()
+    expect report_of("{command} --loop") == Report { ..usual, loop_wait }.text()
   })
 }
 
 test "a loop with a single collision waits for all of its seconds" with scenarios {
   with_tool(() => {
     write_plan(five_bowls)
-    expect report_of("plan.json --out piece --seconds 60 --seed 15 --loop") == """
-      trial  bowls  chimes/min  density  harmony  score
-          1      5         1.0     10.0    100.0   10.0  best
-
-      Trial 1 is the best, with a score of 10.0 out of 100.
-      It chimes 1.0 times a minute, and you asked for 10.
-
-      Float these 5 of your 5 bowls:
-        salad   26 cm  G4   1 chime
-        soup    19 cm  C5  0 chimes
-        rice    15 cm  D5   1 chime
-        tea     14 cm  E5  0 chimes
-        noodle  22 cm  A4  0 chimes
-
-      The intervals that met:
-        fifth  1
-
-      The loop's longest wait is 60.0 s.
-
-      """
+    expect report_of("plan.json --out piece --seconds 60 --seed 15 --loop")
+      == Report { ..five_bowls_seed_15, loop_wait: "60.0" }.text()
   })
 }
 
 test "a loop's wait comes after the takes' own, and the loop is heard again" with scenarios {
   with_tool(() => {
     write_plan(five_bowls)
-    expect report_of("plan.json --out piece --seconds 60 --seed 39 --takes 3 --loop") == """
-      trial  bowls  chimes/min  density  harmony  score
-          1      5        16.0     62.5     91.7   58.6  best
+    looped = Report { ..five_bowls_three_takes, loop_wait: "9.5" }
+    expect report_of("plan.json --out piece --seconds 60 --seed 39 --takes 3 --loop")
+      == looped.text()
 
-      Trial 1 is the best, with a score of 58.6 out of 100.
-      It chimes 16.0 times a minute, and you asked for 10.
-
-      Float these 5 of your 5 bowls:
-        salad   26 cm  G4  12 chimes
-        soup    19 cm  C5    1 chime
-        rice    15 cm  D5   6 chimes
-        tea     14 cm  E5   7 chimes
-        noodle  22 cm  A4   6 chimes
-
-      The intervals that met:
-        major_second  4  not wanted
-        minor_third   1
-        fourth        2
-        fifth         3
-        major_sixth   6
-
-      Take 1, seed 39: 18.0 chimes a minute, longest wait 9.7 s
-      Take 2, seed 40: 16.0 chimes a minute, longest wait 9.4 s, saved
-      Take 3, seed 41: 14.0 chimes a minute, longest wait 12.9 s
-
-      The loop's longest wait is 9.5 s.
-
-      """
-
-    expect report_of("piece/chosen.json --out again --seconds 60 --seed 40 --loop") == """
-      trial  bowls  chimes/min  density  harmony  score
-          1      5        16.0     62.5     75.0   50.8  best
-
-      Trial 1 is the best, with a score of 50.8 out of 100.
-      It chimes 16.0 times a minute, and you asked for 10.
-
-      Float these 5 of your 5 bowls:
-        salad   26 cm  G4  12 chimes
-        soup    19 cm  C5    1 chime
-        rice    15 cm  D5   6 chimes
-        tea     14 cm  E5   7 chimes
-        noodle  22 cm  A4   6 chimes
-
-      The intervals that met:
-        major_second  4  not wanted
-        minor_third   1
-        fourth        2
-        fifth         3
-        major_sixth   6
-
-      The loop's longest wait is 9.5 s.
-
-      """
-
+    // The same loop is heard, but its take is now scored by itself.
+    alone = Report { ..looped, harmony: "75.0", score: "50.8", takes: none }
+    expect report_of("piece/chosen.json --out again --seconds 60 --seed 40 --loop") == alone.text()
     expect saved_in("again") == saved_in("piece")
   })
 }
@@ -819,28 +711,8 @@ test "a wish can be in tenths, or have a point or an exponent, and chosen.json k
     )
 
     write_plan(five_bowls, wish: written)
-    expect report_of("plan.json --out piece --seconds 60 --seed 2") == """
-      trial  bowls  chimes/min  density  harmony  score
-          1      5         9.0     {density}     55.6   {score}  best
-
-      Trial 1 is the best, with a score of {score} out of 100.
-      It chimes 9.0 times a minute, and you asked for {printed}.
-
-      Float these 5 of your 5 bowls:
-        salad   26 cm  G4  8 chimes
-        soup    19 cm  C5  3 chimes
-        rice    15 cm  D5  2 chimes
-        tea     14 cm  E5   1 chime
-        noodle  22 cm  A4  4 chimes
-
-      The intervals that met:
-        major_second  4  not wanted
-        major_third   1
-        fourth        2
-        fifth         2
-
-      """
-
+    expected = Report { ..five_bowls_seed_2, wish: printed, density, score }
+    expect report_of("plan.json --out piece --seconds 60 --seed 2") == expected.text()
     expect saved_in("piece").chosen.contains("\"chimes_per_minute\": {written}\n")
   })
 }
@@ -848,32 +720,8 @@ test "a wish can be in tenths, or have a point or an exponent, and chosen.json k
 test "a wish in tenths is scored over all of the takes" with scenarios {
   with_tool(() => {
     write_plan(five_bowls, wish: "16.4")
-    expect report_of("plan.json --out piece --seconds 60 --seed 39 --takes 3") == """
-      trial  bowls  chimes/min  density  harmony  score
-          1      5        16.0     97.6     91.7   91.5  best
-
-      Trial 1 is the best, with a score of 91.5 out of 100.
-      It chimes 16.0 times a minute, and you asked for 16.4.
-
-      Float these 5 of your 5 bowls:
-        salad   26 cm  G4  12 chimes
-        soup    19 cm  C5    1 chime
-        rice    15 cm  D5   6 chimes
-        tea     14 cm  E5   7 chimes
-        noodle  22 cm  A4   6 chimes
-
-      The intervals that met:
-        major_second  4  not wanted
-        minor_third   1
-        fourth        2
-        fifth         3
-        major_sixth   6
-
-      Take 1, seed 39: 18.0 chimes a minute, longest wait 9.7 s
-      Take 2, seed 40: 16.0 chimes a minute, longest wait 9.4 s, saved
-      Take 3, seed 41: 14.0 chimes a minute, longest wait 12.9 s
-
-      """
+    expected = Report { ..five_bowls_three_takes, wish: "16.4", density: "97.6", score: "91.5" }
+    expect report_of("plan.json --out piece --seconds 60 --seed 39 --takes 3") == expected.text()
   })
 }
 
