@@ -1,20 +1,18 @@
 // These tests run the real main on a simulated machine.
 import codec
-import csv
 import json
-import math { pi }
+import sha256
 import server/scenarios {
   CommandResult, check_concurrent, read_file, read_file_bytes, run_command, write_file,
 }
-import sha256
+import ./plan { Plan }
+import ./samples { marked, small_plan }
 import ./end_to_end/known_reports {
   Report, five_bowls_seed_15, five_bowls_seed_2, five_bowls_seed_20, five_bowls_three_takes,
 }
-import ./plan { Bowl, Plan }
-import ./samples { channel_of, chromatic_bowls, marked, plan_with, small_plan, strength }
-import ./voice { Voice }
+import ./end_to_end/plain_model { expect_sound, play, read_log, write_busy_plan }
 
-fn with_tool(scene: fn()) {
+pub fn with_tool(scene: fn()) {
   scenarios.run(
     main,
     autostart: false,
@@ -29,7 +27,7 @@ fn with_tool(scene: fn()) {
 
 // Writes plan.json, with a 1.5 m pool. A bowl is given as "salad 26 G4", and may end with its mark.
 // `wish` is the chimes a minute, as they're to be spelled in the JSON.
-fn write_plan(bowls: [Str], wish: Str = "10") {
+pub fn write_plan(bowls: [Str], wish: Str = "10") {
   listed = bowls.map(bowl => {
     words = bowl.words().list()
     mark = if words.get(3) is some(word) { ", \"float\": \"{word}\"" } else { "" }
@@ -52,7 +50,7 @@ fn write_plan(bowls: [Str], wish: Str = "10") {
 }
 
 // Their marks leave one selection to try.
-const five_bowls: [Str] = [
+pub const five_bowls: [Str] = [
   "salad 26 G4 always",
   "soup 19 C5 always",
   "rice 15 D5 always",
@@ -61,38 +59,28 @@ const five_bowls: [Str] = [
 ]
 
 // Writes still.json, which is the small plan with its pump stopped.
-fn write_still_plan() {
+pub fn write_still_plan() {
   write_file("still.json", small_plan.replace(`"speed_cm_s": 30`, `"speed_cm_s": 0`))
 }
 
 // Runs a command that has to succeed, and returns what it printed.
-fn report_of(command: Str) -> Text {
+pub fn report_of(command: Str) -> Text {
   result = run_command(command)
   expect result.exit_code == 0 and result.stderr == ""
   result.stdout
 }
 
 // The four files of a piece.
-data Saved { sound: List<u8>, log: Text, picture: Text, chosen: Text }
+pub data Saved { sound: List<u8>, log: Text, picture: Text, chosen: Text }
 
 // Reads a piece back. The test fails if any of its files is missing.
-fn saved_in(folder: Str) -> Saved {
+pub fn saved_in(folder: Str) -> Saved {
   Saved {
     sound: read_file_bytes("{folder}/chimes.wav") else panic("the sound was saved"),
     log: read_file("{folder}/contacts.csv") else panic("the log was saved"),
     picture: read_file("{folder}/pool.svg") else panic("the picture was saved"),
     chosen: read_file("{folder}/chosen.json") else panic("the chosen set was saved"),
   }
-}
-
-test "the trials and the choice are printed" with scenarios {
-  with_tool(() => {
-    result = run_command("plan.json -o out --seconds 20 --trials 3")
-    expect result.exit_code == 0 and result.stderr == ""
-    expect result.stdout.lines()[1..5].map(line => line.first_bytes(5).trim())
-      == ["1", "2", "3", ""]
-    expect result.stdout.contains(" of your 4 bowls:")
-  })
 }
 
 test "a pool where nothing chimes is reported" with scenarios {
@@ -138,105 +126,6 @@ test "the seeds can run up to the largest number, or up from the smallest" with 
   })
 }
 
-test "the saved sound has the logged chimes, and nothing else" with scenarios {
-  with_tool(() => {
-    expect run_command("plan.json -o out --seconds 30 --trials 4").exit_code == 0
-    saved = saved_in("out")
-    sound = channel_of(saved.sound, 0)
-    rows = csv.rows(saved.log, ',')[1..]
-    starts = rows.map(row => row[0].to_int() else panic("a sample is a number"))
-
-    // No bowl in this plan rings for longer than 0.64 s.
-    for at, value in sound {
-      if value != 0.0 { expect starts.any(start => start <= at < start + 30_720) }
-    }
-
-    var heard_alone = 0
-    for at, start in starts {
-      if starts.count(other => start - 30_720 < other < start + 2400) > 1 { continue }
-      heard_alone += 1
-      expect sound[start] != 0.0
-      for bowl in plan.parse(small_plan).bowls {
-        is_heard = strength(sound[start..start + 2400], bowl.pitch.hertz()) > 100.0
-        expect is_heard == (bowl.name == rows[at][2] or bowl.name == rows[at][4])
-      }
-    }
-
-    expect heard_alone >= 3
-  })
-}
-
-// Writes busy.json, whose bowls chime all over the pool and often at once.
-fn write_busy_plan(pool_width: plan.PoolMeters) -> Plan {
-  var given = plan_with(chromatic_bowls())
-  given.pool.diameter_m = pool_width
-  given.wish.chimes_per_minute = 200
-  write_file("busy.json", json.encode(given))
-  given
-}
-
-// A row of the saved log. Its speed is in meters a second, and its place in meters.
-data Logged { sample: Size, bowls: List<Bowl>, speed: F64, x: F64, y: F64 }
-
-fn number_in(text: Str) -> F64 { text.to_float() else panic("that's a number") }
-
-fn read_log(log: Str, given: Plan) -> List<Logged> {
-  csv.rows(log, ',')[1..].map(row => Logged {
-    sample: Size(row[0].to_int() else panic("a sample is a number")),
-    bowls: given.bowls.filter(bowl => bowl.name == row[2] or bowl.name == row[4]),
-    speed: number_in(row[7]) / 1000.0,
-    x: number_in(row[8]),
-    y: number_in(row[9]),
-  })
-}
-
-// Plays the log the plain way, a whole ring at a time, and returns the left and right channels.
-fn play(log: [Logged], pool_width: F64, seconds: Int) -> List<List<F64>> {
-  var left = List.filled(seconds * 48_000, 0.0), right = List.filled(seconds * 48_000, 0.0)
-  for chime in log {
-    // From wall to wall, a chime goes 85% of the way from one speaker to the other.
-    angle = pi / 2.0 * (0.5 + 0.85 * chime.x / pool_width)
-    (to_left, to_right) = (angle.cos(), angle.sin())
-    for bowl in chime.bowls {
-      voice = Voice.of(bowl)
-      var ring = List.filled(voice.length(), 0.0)
-      voice.ring(chime.speed, 0, edit ring)
-      left.grow_to(max(left.size, chime.sample + ring.size), 0.0)
-      right.grow_to(left.size, 0.0)
-      for age, value in ring {
-        left[chime.sample + age] += to_left * value
-        right[chime.sample + age] += to_right * value
-      }
-    }
-  }
-
-  [left, right]
-}
-
-// Checks that the file has just these two channels, with the loudest sample 1 dB under full scale.
-fn expect_sound(wav: [u8], played: [List<F64>]) {
-  peak = played.flat_map(channel => channel.map(value => value.abs())).max() else 0.0
-  for channel, expected in played {
-    sound = channel_of(wav, channel)
-    expect sound.size == expected.size
-    for at, value in sound { expect value.is_near(expected[at] * 29_204.0 / peak, 0.501) }
-  }
-}
-
-test "the saved sound is the saved log, played with each chime on its own side" with scenarios {
-  with_tool(() => {
-    width = each(0.8, 1.2)
-    given = write_busy_plan(width)
-    expect run_command("busy.json -o out --seconds 15 --trials 4").exit_code == 0
-    saved = saved_in("out")
-    log = read_log(saved.log, given)
-    expect log.all(chime => chime.bowls.size == 2)
-    expect log.any(chime => chime.x < -width / 8.0) and log.any(chime => chime.x > width / 8.0)
-
-    expect_sound(saved.sound, play(log, width, 15))
-  })
-}
-
 test "a loop is the saved log, with all that rings past its end laid over its start"
     with scenarios {
   with_tool(() => {
@@ -257,48 +146,6 @@ test "a loop is the saved log, with all that rings past its end laid over its st
       for at, value in channel { looped[at % length] += value }
       looped
     }))
-  })
-}
-
-// The score out of 100, as README.md words it, for bowls that are in tune and the usual intervals.
-fn earned_by(log: [Logged], wanted_chimes: F64) -> F64 {
-  rate = F64(log.size) / wanted_chimes
-  consonant = log.count(chime => {
-    semitones = (chime.bowls[0].pitch.cents - chime.bowls[1].pitch.cents).abs() / 100
-    semitones > 0 and [3, 4, 5, 7, 8, 9, 0].has(semitones % 12)
-  })
-
-  100.0 * min(rate, 1.0 / rate) * (0.25 + 0.75 * F64(consonant) / F64(log.size))
-}
-
-test "the printed choice and the picture are those of the saved log" with scenarios {
-  with_tool(() => {
-    given = write_busy_plan(1.2)
-    printed = run_command("busy.json -o out --seconds 6 --trials 11 --seed {each(1..4)}").stdout
-    saved = saved_in("out")
-    log = read_log(saved.log, given)
-
-    // No trial's score is above the one that the saved log earns, and the best one's is the same.
-    trials = printed.lines()[1..12].map(line => line.words().list())
-    best = trials.filter(trial => trial.has("best"))
-    expect best.size == 1 and number_in(best[0][5]).is_near(earned_by(log, 20.0), 0.051)
-    expect trials.all(trial => number_in(trial[5]) <= number_in(best[0][5]))
-
-    // The bowls to float are hers, once each, and they account for all of the log.
-    listed = printed.lines().filter(line => line.contains(" cm ")).map(line => line.words().list())
-    expect "{listed.size}" == best[0][1] and Set.of(listed.map(row => row[0])).size == listed.size
-    expect listed.sum(row => number_in(row[4])) == F64(2 * log.size)
-    for row in listed {
-      bowl = given.bowls.first_where(each => each.name == row[0]) else panic("she owns it")
-      expect row[4] == "{log.count(chime => chime.bowls.has(bowl))}"
-    }
-
-    // The picture has 600 pixels to a meter.
-    expect saved.picture.count("<circle cx='") == log.size
-    for chime in log {
-      (x, y) = (400.0 + 600.0 * chime.x, 400.0 - 600.0 * chime.y)
-      expect saved.picture.contains("<circle cx='{x.to_fixed(1)}' cy='{y.to_fixed(1)}'")
-    }
   })
 }
 
