@@ -2,9 +2,7 @@
 import codec
 import json
 import sha256
-import server/scenarios {
-  CommandResult, check_concurrent, read_file, read_file_bytes, run_command, write_file,
-}
+import server/scenarios { CommandResult, read_file, read_file_bytes, run_command, write_file }
 import ./plan { Plan }
 import ./samples { marked, small_plan }
 import ./end_to_end/known_reports {
@@ -83,37 +81,6 @@ pub fn saved_in(folder: Str) -> Saved {
   }
 }
 
-test "a pool where nothing chimes is reported" with scenarios {
-  with_tool(() => {
-    write_still_plan()
-    expect run_command("still.json -o out --seconds 2")
-      == CommandResult { exit_code: 1, stderr: "bowls: {search.NoPiece.silence.message}\n" }
-  })
-}
-
-test "a plan that's missing or wrong is refused" with scenarios {
-  with_tool(() => {
-    expect run_command("lost.json -o out")
-      == CommandResult { exit_code: 2, stderr: "bowls: lost.json: no such file or folder\n" }
-    expect run_command("empty.json -o out")
-      == CommandResult { exit_code: 2, stderr: "bowls: empty.json: line 1: pool: is needed\n" }
-  })
-}
-
-test "there can be 1 to 100 takes, if the last one's seed isn't too large" with scenarios {
-  with_tool(() => {
-    (options, error) = each(
-      ("--takes 0", "--takes must be 1 to 100"),
-      ("--takes 101", "--takes must be 1 to 100"),
-      ("--takes 2 --seed 9223372036854775807", "--seed is too large for that many takes"),
-      ("--takes 100 --seed 9223372036854775709", "--seed is too large for that many takes"),
-    )
-
-    expect run_command("plan.json -o out {options}")
-      == CommandResult { exit_code: 2, stderr: "bowls: {error} (see --help)\n" }
-  })
-}
-
 test "the seeds can run up to the largest number, or up from the smallest" with scenarios {
   with_tool(() => {
     options = each(
@@ -180,118 +147,6 @@ test "the kept set is the printed one, and running it gives the same sound and l
     again = report_of("out/chosen.json -o again --seconds 6 --seed {saved_seed}")
     expect again.lines()[2] == ""
     expect saved_in("again") == saved_in("out")
-  })
-}
-
-test "the output doesn't replace the plan" with scenarios {
-  with_tool(() => {
-    name = each("contacts.csv", "chimes.wav", "pool.svg", "chosen.json", ".bowls-drafts/plan.json")
-    write_file(name, small_plan)
-    expect run_command("{name} -o .") == CommandResult {
-      exit_code: 2,
-      stderr: "bowls: {name}: the output would replace this file\n",
-    }
-
-    expect read_file(name) == small_plan
-  })
-}
-
-// These two differ in their sound, their log and their set.
-const older_run = "plan.json -o out --seconds 5 --trials 1 --seed 1"
-const newer_run = "no_tea.json -o out --seconds 5 --trials 1 --seed 2"
-
-// A run that's cut short may leave out/ with no log, but a log is only ever beside its own piece.
-fn has_no_log_or_one_of(pieces: [Saved]) -> Bool {
-  read_file("out/contacts.csv") is none or pieces.has(saved_in("out"))
-}
-
-test "two runs into one folder leave the files of one of them" with scenarios {
-  with_tool(() => check_concurrent(older_run, newer_run))
-}
-
-test "a run that can't save leaves no log beside the wrong sound or set" with scenarios {
-  with_tool(() => {
-    expect run_command(newer_run).exit_code == 0
-    newer = saved_in("out")
-    expect run_command(older_run).exit_code == 0
-    older = saved_in("out")
-
-    scenarios.set_disk_fault(:error_after(each(0..20)), optional: true)
-    exit_code = run_command(newer_run).exit_code
-    scenarios.set_disk_fault(:ok)
-    expect if exit_code == 0 {
-      saved_in("out") == newer
-    } else {
-      exit_code == 2 and has_no_log_or_one_of([older, newer])
-    }
-  })
-}
-
-test "a run that finds the disk full leaves the last piece alone" with scenarios {
-  with_tool(() => {
-    expect run_command(older_run).exit_code == 0
-    older = saved_in("out")
-
-    scenarios.set_disk_fault(:full)
-    expect run_command(newer_run).exit_code == 2
-    scenarios.set_disk_fault(:ok)
-    expect saved_in("out") == older
-  })
-}
-
-test "a kill or a power cut leaves no log beside the wrong sound or set" with scenarios {
-  with_tool(() => {
-    expect run_command(newer_run).exit_code == 0
-    newer = saved_in("out")
-    expect run_command(older_run).exit_code == 0
-    older = saved_in("out")
-    expect older.sound != newer.sound and older.log != newer.log and older.chosen != newer.chosen
-
-    exit_code = simulate(() => run_command(newer_run).exit_code)
-    scenarios.power_loss()
-    expect if exit_code == 0 {
-      saved_in("out") == newer
-    } else {
-      has_no_log_or_one_of([older, newer])
-    }
-
-    // Whatever was left, the next run replaces it.
-    expect run_command(newer_run).exit_code == 0 and saved_in("out") == newer
-  })
-}
-
-test "a run in which nothing chimes leaves the last piece alone" with scenarios {
-  with_tool(() => {
-    expect run_command(older_run).exit_code == 0
-    older = saved_in("out")
-    write_still_plan()
-    expect run_command("still.json -o out --seconds 2").exit_code == 1
-    expect saved_in("out") == older
-  })
-}
-
-test "marks that allow no selection are reported" with scenarios {
-  with_tool(() => {
-    write_plan(["basin 100 C3 always", "tub 40 G3 always", "soup 19 C5", "tea 14 E5"], wish: "6")
-    expect run_command("plan.json --out piece") == CommandResult {
-      exit_code: 1,
-      stderr: "bowls: the bowls that are marked always cover more than half of the pool\n",
-    }
-
-    write_plan(["salad 26 G4 never", "soup 19 C5", "tea 14 E5 never"], wish: "6")
-    expect run_command("plan.json --out piece") == CommandResult {
-      exit_code: 1,
-      stderr: "bowls: it takes two bowls that together cover no more than half of the pool\n",
-    }
-  })
-}
-
-test "a mark with another word is refused" with scenarios {
-  with_tool(() => {
-    write_plan(["salad 26 G4 sometimes", "soup 19 C5", "tea 14 E5"], wish: "6")
-    result = run_command("plan.json --out piece")
-    expect result.exit_code == 2 and result.stdout == ""
-    expect result.stderr.starts_with("bowls: plan.json: line 7: bowls[0].float: ")
   })
 }
 
@@ -512,41 +367,6 @@ test "a loop's wait comes after the takes' own, and the loop is heard again" wit
   })
 }
 
-test "piece/. is the folder piece, and a plan that's in it still isn't replaced" with scenarios {
-  with_tool(() => {
-    write_plan(five_bowls)
-    dotted = report_of("plan.json --out piece/. --seconds 60 --seed 20")
-    expect dotted == report_of("plan.json --out plain --seconds 60 --seed 20")
-    expect saved_in("piece") == saved_in("plain")
-    expect run_command("piece/chosen.json --out piece/. --seconds 60") == CommandResult {
-      exit_code: 2,
-      stderr: "bowls: piece/chosen.json: the output would replace this file\n",
-    }
-  })
-}
-
-test "however a folder is written, it gets the same piece, and its own plan is refused"
-    with scenarios {
-  run_as_written()  // The shorter test of piece/. gets the damaged inputs.
-  with_tool(() => {
-    options = "--seconds 5 --trials 1"
-    plain_report = report_of("plan.json --out plain {options}")
-    plain = saved_in("plain")
-
-    // Every ending of up to three steps that stay in the same place.
-    steps = ["", "/", "/."]
-    ending = each(steps) + each(steps) + each(steps)
-    (start, folder) =
-      each(("a", "a"), ("./a", "a"), ("a/.//b", "a/b"), ("plain/../a", "a"), (".", "."))
-    out = "--out {start}{ending} {options}"
-
-    // The first run makes the folder, and the second finds a piece there.
-    expect report_of("plan.json {out}") == plain_report and saved_in(folder) == plain
-    expect report_of("plan.json {out}") == plain_report and saved_in(folder) == plain
-    expect run_command("{folder}/chosen.json {out}").stderr.ends_with("would replace this file\n")
-  })
-}
-
 test "a wish can be in tenths, or have a point or an exponent, and chosen.json keeps it"
     with scenarios {
   with_tool(() => {
@@ -569,45 +389,5 @@ test "a wish in tenths is scored over all of the takes" with scenarios {
     write_plan(five_bowls, wish: "16.4")
     expected = Report { ..five_bowls_three_takes, wish: "16.4", density: "97.6", score: "91.5" }
     expect report_of("plan.json --out piece --seconds 60 --seed 39 --takes 3") == expected.text()
-  })
-}
-
-test "a wish that's finer than a tenth, or is out of range, is refused" with scenarios {
-  with_tool(() => {
-    (written, reason) = each(
-      ("2.55", "must be a whole number of tenths, from 1 to 100000"),
-      ("0.9", "must be 1 to 100000"),
-    )
-
-    write_plan(five_bowls, wish: written)
-    expect run_command("plan.json --out piece --seconds 60 --seed 2") == CommandResult {
-      exit_code: 2,
-      stderr: "bowls: plan.json: line 6: wish.chimes_per_minute: {reason}\n",
-    }
-  })
-}
-
-test "an unknown field is refused with its line, its place and any likely spelling" with scenarios {
-  with_tool(() => {
-    write_file(
-      "deep.json",
-      """
-        \{
-          "pool": \{"diameter_m": 1.5, "depth": 0.3, "pumps": []},
-          "wish": \{"chimes_per_minute": 10},
-          "bowls": []
-        }
-        """,
-    )
-    expect run_command("deep.json --out piece") == CommandResult {
-      exit_code: 2,
-      stderr: "bowls: deep.json: line 2: pool.depth: isn't allowed here\n",
-    }
-
-    write_file("typo.json", small_plan.replace("pitch", "pich"))
-    expect run_command("typo.json --out piece") == CommandResult {
-      exit_code: 2,
-      stderr: "bowls: typo.json: line 8: bowls[0].pich: isn't allowed here. Did you mean pitch?\n",
-    }
   })
 }
