@@ -16,9 +16,11 @@ pub fn with_tool(scene: fn()) {
   )
 }
 
+const brisk_pump = `{"x_m": 0, "y_m": -0.55, "heading_degrees": 10, "speed_cm_s": 25}`
+
 // Writes plan.json, with a 1.5 m pool. A bowl is given as "salad 26 G4", and may end with its mark.
-// `wish` is the chimes a minute, as they're to be spelled in the JSON.
-pub fn write_plan(bowls: [Str], wish: Str = "10") {
+// `wish` is the chimes a minute. It and each pump are JSON.
+pub fn write_plan(bowls: [Str], wish: Str = "10", pumps: [Str] = [brisk_pump]) {
   listed = bowls.map(bowl => {
     words = bowl.words().list()
     mark = if words.get(3) is some(word) { ", \"float\": \"{word}\"" } else { "" }
@@ -31,7 +33,7 @@ pub fn write_plan(bowls: [Str], wish: Str = "10") {
       \{
         "pool": \{
           "diameter_m": 1.5,
-          "pumps": [\{"x_m": 0, "y_m": -0.55, "heading_degrees": 10, "speed_cm_s": 25}]
+          "pumps": [{pumps.join(", ")}]
         },
         "wish": \{"chimes_per_minute": {wish}},
         "bowls": [{listed.join(", ")}]

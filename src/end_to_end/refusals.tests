@@ -1,7 +1,7 @@
 // Runs that give no piece, with their messages and exit codes.
 import server/scenarios { CommandResult, run_command, write_file }
 import ../main { five_bowls, with_tool, write_plan, write_still_plan }
-import ../samples { marked, small_plan }
+import ../samples { small_plan }
 import ../search
 
 test "a plan that's missing or wrong is refused" with scenarios {
@@ -34,6 +34,27 @@ test "an unknown field is refused with its line, its place and any likely spelli
     expect run_command("typo.json --out piece") == CommandResult {
       exit_code: 2,
       stderr: "bowls: typo.json: line 8: bowls[0].pich: isn't allowed here. Did you mean pitch?\n",
+    }
+  })
+}
+
+test "two bowls whose names differ only in their spaces are refused" with scenarios {
+  with_tool(() => {
+    write_file("plan.json", small_plan.replace("salad", "tea 1").replace(`"tea"`, `"tea  1"`))
+    expect run_command("plan.json --out piece") == CommandResult {
+      exit_code: 2,
+      stderr: "bowls: plan.json: bowls[3]: \"tea 1\" is listed twice\n",
+    }
+  })
+}
+
+test "a pump that's outside the pool is refused" with scenarios {
+  with_tool(() => {
+    outside = `{"x_m": 0, "y_m": -0.76, "heading_degrees": 10, "speed_cm_s": 25}`
+    write_plan(["salad 26 G4", "soup 19 C5"], pumps: [outside])
+    expect run_command("plan.json --out piece") == CommandResult {
+      exit_code: 2,
+      stderr: "bowls: plan.json: pool.pumps[0]: is outside the pool\n",
     }
   })
 }
@@ -88,6 +109,25 @@ test "marks that allow no selection are reported" with scenarios {
     expect run_command("plan.json --out piece") == CommandResult {
       exit_code: 1,
       stderr: "bowls: it takes two bowls that together cover no more than half of the pool\n",
+    }
+  })
+}
+
+test "a torrent is reported after crowded always bowls, and before too few bowls" with scenarios {
+  with_tool(() => {
+    strongest = `{"x_m": 0, "y_m": -0.55, "heading_degrees": 0, "speed_cm_s": 100}`
+    pumps = [strongest; 4]
+
+    write_plan(["basin 100 C3 always", "tub 40 G3 always"], pumps: pumps)
+    expect run_command("plan.json --out piece") == CommandResult {
+      exit_code: 1,
+      stderr: "bowls: the bowls that are marked always cover more than half of the pool\n",
+    }
+
+    write_plan(["salad 26 G4"], pumps: pumps)
+    expect run_command("plan.json --out piece") == CommandResult {
+      exit_code: 1,
+      stderr: "bowls: together the pumps drive the water at over 200 cm/s, which is too fast to simulate\n",
     }
   })
 }
