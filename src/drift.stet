@@ -35,6 +35,8 @@ data Floater { radius: F64, position: Vector, velocity: Vector, slip: Vector }
 // What happened in one step, and where it left the bowls. Only the proofs keep these.
 spec data Step { touches: [Contact], chimes: [Contact], floaters: [Floater] }
 
+// The rule's 1 cm is written out on purpose. With `parting_gap` here, a slip in that constant would
+// change the rule along with the code, and the claims would still be proved.
 spec fn are_apart(floaters: [Floater], pair: Pair) -> Bool {
   pair.second < floaters.size and gap(floaters[pair.first], floaters[pair.second]) >= 0.01
 }

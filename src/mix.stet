@@ -64,7 +64,8 @@ pub fn Mix.new(
   claim identical(result.voices, bowls.map(bowl => Voice.of(bowl)))
   claim identical(result.pool_radius, pool_radius)
 
-  // A loop is exactly as long as she asked for.
+  // A loop is exactly as long as she asked for. The 48,000 is README.md's promise, and is written
+  // out on purpose, so that the proof fails if there's a slip in `sample_rate`.
   claim if playback is :looped { result.length == seconds * 48_000 }
 
   // The recording doesn't end before the drift or any ring does, and only a loop goes round again.

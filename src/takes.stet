@@ -40,7 +40,8 @@ fn longest_wait(log: [Contact], seconds: Seconds) -> Int {
   max(longest, seconds * sample_rate - previous)
 }
 
-// The wait that ends at a collision, or at the take's end if `at` is past the last.
+// The wait that ends at a collision, or at the take's end if `at` is past the last. The 48,000
+// is written out on purpose, so that the proof fails if there's a slip in `sample_rate`.
 spec fn wait_before(log: [Contact], at: Int, seconds: Int) -> Int {
   start = if 0 < at <= log.size { log[at - 1].sample } else { 0 }
   end = if 0 <= at < log.size { log[at].sample } else { seconds * 48_000 }
@@ -61,7 +62,8 @@ pub fn longest_loop_wait(log: [Contact], seconds: Seconds) -> Int {
   max(longest_wait(log, seconds), across_the_end)
 }
 
-// The wait that starts at a collision. After the last one comes the first of the next repeat.
+// The wait that starts at a collision. After the last one comes the first of the next repeat. As in
+// `wait_before`, the 48,000 is written out so that the claims don't depend on `sample_rate`.
 spec fn loop_wait_after(log: [Contact], at: Int, seconds: Int) -> Int {
   if not (0 <= at < log.size) { return 0 }
   next = if at + 1 < log.size { log[at + 1].sample } else { seconds * 48_000 + log[0].sample }
