@@ -12,28 +12,12 @@ fn fits_in_half_the_pool(plan: Plan, selection: Selection) -> Bool {
   selection.bowls(plan.bowls).sum(each => each.diameter_cm * each.diameter_cm) <= 5000.0001
 }
 
-test "of a few bowls, each set of two or more that fits is proposed once" (
-  sizes: [u8; 4],
-  seed: Int,
-) {
-  plan = plan_with(sizes.map(size => bowl("A4", 4.0 + F64(size) / 4.0)))
-  expected = List
-    .filled_by(16, mask => Selection {
-      is_chosen: List.filled_by(4, at => ((mask >> at) & 1) == 1),
-    })
-    .filter(selection => selection.size() >= 2 and fits_in_half_the_pool(plan, selection))
-  proposed = every_proposal(plan, seed)
-  expect proposed.size == expected.size and Set.of(proposed) == Set.of(expected)
-}
-
-test "of a few marked bowls, each set that fits and follows the marks is proposed once" (
-  bowls: [(u8, Mark?); 5],
-  seed: Int,
-) {
+// Checks the proposals against every subset of the bowls, which are each a size and a mark.
+fn expect_each_allowed_set_once(bowls: [(u8, Mark?)], seed: Int) {
   plan = plan_with(bowls.map(((size, mark)) => marked(bowl("A4", 4.0 + F64(size) / 4.0), mark)))
   expected = List
-    .filled_by(32, mask => Selection {
-      is_chosen: List.filled_by(5, at => ((mask >> at) & 1) == 1),
+    .filled_by(1 << bowls.size, mask => Selection {
+      is_chosen: List.filled_by(bowls.size, at => ((mask >> at) & 1) == 1),
     })
     .filter(selection => selection.size() >= 2 and fits_in_half_the_pool(plan, selection))
     .filter(selection => {
@@ -44,6 +28,21 @@ test "of a few marked bowls, each set that fits and follows the marks is propose
 
   proposed = every_proposal(plan, seed)
   expect proposed.size == expected.size and Set.of(proposed) == Set.of(expected)
+}
+
+// Bowls that are drawn with marks are seldom all unmarked, so that case has a test of its own.
+test "of a few unmarked bowls, each set of two or more that fits is proposed once" (
+  sizes: [u8; 4],
+  seed: Int,
+) {
+  expect_each_allowed_set_once(sizes.map(size => (size, none)), seed)
+}
+
+test "of a few marked bowls, each set that fits and follows the marks is proposed once" (
+  bowls: [(u8, Mark?); 5],
+  seed: Int,
+) {
+  expect_each_allowed_set_once(bowls, seed)
 }
 
 test "always bowls may cover exactly half of the pool" {
