@@ -1,6 +1,7 @@
 #!/bin/sh
-# Runs the built program, $PROGRAM, on the example plan and on a large one. It starts in an empty
-# folder.
+# Makes pieces with the built program, $PROGRAM, from the example plan and from one with 400 bowls.
+# It checks that each piece agrees with its report, that a set which was chosen by several takes can
+# be heard again, and that a loop has its exact length and level. It starts in an empty folder.
 set -eu
 
 example="$(dirname "$0")/../examples/courtyard.json"
