@@ -1,3 +1,4 @@
+import ./bowl_name { Name }
 import ./samples { bowl, contact }
 
 fn text_of(bowls: [Bowl], log: [Contact]) -> Text {
@@ -16,7 +17,7 @@ test "each contact has a row" {
     """
 }
 
-test "any name reads back" (name: plan.Name) {
+test "any name reads back" (name: Name) {
   rows = csv.rows(text_of([Bowl { ..bowl("C4"), name }, bowl("G4")], [contact(0, 1)]), ',')
   expect rows.size == 2 and rows[1][2] == name
 }
