@@ -3,6 +3,7 @@
 // and keep the simulation within the sizes and speeds that its time step can follow.
 import json { Json }
 import ./bowl_name { Name }
+import ./chime_rate { ChimeRate }
 import ./harmony { Interval }
 import ./json_mistake
 import ./pitch { Pitch }
@@ -35,25 +36,7 @@ pub type Degrees = F64 where -360.0 <= it <= 360.0, "must be -360 to 360"
 pub type JetSpeed = F64 where 0.0 <= it <= 100.0, "must be 0 to 100"
 pub type BowlCentimeters = F64 where 4.0 <= it <= 100.0, "must be 4 to 100"
 pub type RingSeconds = F64 where 0.1 <= it <= 60.0, "must be 0.1 to 60"
-pub type ChimeRate = Tenths where 1 <= it <= 100_000
 pub type Intervals = List<Interval> where it.size > 0, "must name an interval"
-
-pub type Tenths = Decimal(1)
-
-// Left to itself, a Decimal would also be read from a string, and its refusal wouldn't say
-// "tenths".
-pub Tenths is StandIn {
-  rejection = "must be a whole number of tenths, from 1 to 100000"
-
-  fn stand_in(self) -> json.RawJson {
-    json.RawJson.read_json(@text()) else panic("that's a number")
-  }
-
-  fn from_stand_in(take written: json.RawJson) -> Tenths? {
-    // `read` only takes a short exponent, and JSON allows any.
-    Tenths.read(json.normalize(written.text()) catch _ { return none })
-  }
-}
 
 pub Plan is Json
 

@@ -16,7 +16,7 @@ pub fn summary(plan: Plan, piece: Piece, seconds: Seconds, playback: Playback) -
   best = piece.performance
   winner = piece.trials[piece.best]
   chimes = trial_rate(winner, seconds)
-  wished = plan.wish.chimes_per_minute.text().without_trailing_zeros()
+  wished = plan.wish.chimes_per_minute.shortest_text()
   text = """
     {trial_table(piece, seconds)}
     Trial {piece.best + 1} is the best, with a score of {percent(winner.score.total)} out of 100.

@@ -1,5 +1,6 @@
 // Scores a trial by how often its bowls chimed, and which pitches met.
-import ./plan { ChimeRate, Wish }
+import ./chime_rate { ChimeRate, Fraction }
+import ./plan { Wish }
 import ./takes { Take }
 import ./timing { Seconds }
 
@@ -22,7 +23,8 @@ pub fn score_of(takes: [Take], wish: Wish, seconds: Seconds) -> Score {
   claim result.chimes == takes.sum(each => each.chimes)
 
   // Density is the rate that was heard over the wanted one, or the inverse if that's smaller. The
-  // wish's units are tenths of a chime a minute, which are chimes in 600 s.
+  // wish's units are tenths of a chime a minute, which are chimes in 600 s. That's worked out
+  // here on purpose, so that the claim checks `chimes_in` too.
   spec all_wanted = wish.chimes_per_minute.units * seconds * takes.size
   claim if 600 * result.chimes <= all_wanted {
     is_rounded_up(result.density, whole * 600 * result.chimes, all_wanted)
@@ -47,9 +49,9 @@ pub fn score_of(takes: [Take], wish: Wish, seconds: Seconds) -> Score {
 
 // Half as many chimes as she wants is as bad as twice as many.
 fn density_fit(chimes: Size, per_minute: ChimeRate, seconds: Int) -> Share {
-  // Both are in 600ths of a chime, so that a wish in tenths needs no rounding.
-  heard = chimes * 600
-  wanted = per_minute.units * seconds
+  // Both are multiplied by the denominator, so that the wish needs no rounding.
+  Fraction { numerator: wanted, denominator } = per_minute.chimes_in(seconds)
+  heard = chimes * denominator
   (whole * min(heard, wanted)).ceil_div(max(heard, wanted))
 }
 

@@ -173,8 +173,8 @@ fn run_trials(plan: Plan, current: Current, settings: Settings) -> List<Trial> {
 
   var proposer = Proposer.new(plan, settings.seed) else return []
   var trials = List<Trial>()
-  all_seconds = settings.seconds * settings.takes
-  wanted_chimes = F64(plan.wish.chimes_per_minute.units * all_seconds) / 600.0
+  wanted_chimes =
+    plan.wish.chimes_per_minute.chimes_in(settings.seconds * settings.takes).to_float()
   while trials.size < settings.trials {
     count = min(round_size, settings.trials - trials.size)
     round = next_round(edit proposer, trials, count, wanted_chimes)
