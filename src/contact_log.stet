@@ -1,7 +1,7 @@
 // The log of the contacts, as CSV with a row for each chime.
 import csv
 import ./contacts { Contact }
-import ./harmony
+import ./meeting { Meeting }
 import ./plan { Bowl }
 import ./timing { sample_rate }
 
@@ -22,17 +22,15 @@ pub fn write<E>(bowls: [Bowl], log: [Contact], add: fn([u8]) fails E) uses nothi
 }
 
 fn row(bowls: [Bowl], contact: Contact) -> List<Text> {
-  first = bowls[contact.pair.first]
-  second = bowls[contact.pair.second]
-  (interval, _) = harmony.nearest_interval(first.pitch, second.pitch)
+  met = Meeting.of(contact, bowls)
   [
     "{contact.sample}",
     (F64(contact.sample) / F64(sample_rate)).to_fixed(3),
-    first.name,
-    "{first.pitch}",
-    second.name,
-    "{second.pitch}",
-    interval.name,
+    met.first.name,
+    "{met.first.pitch}",
+    met.second.name,
+    "{met.second.pitch}",
+    met.interval().name,
     thousandths(contact.speed_um_s),
     thousandths(contact.x_mm),
     thousandths(contact.y_mm),

@@ -3,8 +3,8 @@
 import markup
 import ./contacts { Contact }
 import ./current { Current, Vector, evenly_spread, place_of }
-import ./harmony
-import ./plan { Bowl, Plan, Pump }
+import ./meeting { Meeting }
+import ./plan { Bowl, Plan, Pump, Wish }
 import ./search { Performance }
 import ./timing { Seconds, sample_rate }
 
@@ -72,10 +72,8 @@ fn arrow(pump: Pump, pool_radius: F64) -> Html {
   "<path d='M18 0L-12 11L-5 0L-12 -11Z' transform='{transform}'/>"
 }
 
-fn color_of(plan: Plan, bowls: [Bowl], contact: Contact) -> Str {
-  (interval, _) =
-    harmony.nearest_interval(bowls[contact.pair.first].pitch, bowls[contact.pair.second].pitch)
-  if plan.wish.intervals.has(interval) { wanted_color } else { other_color }
+fn color_of(met: Meeting, wish: Wish) -> Str {
+  if wish.wants(met.interval()) { wanted_color } else { other_color }
 }
 
 // A harder knock gets a larger spot.
@@ -83,7 +81,8 @@ fn spot(plan: Plan, bowls: [Bowl], contact: Contact) -> Html {
   place = Vector { x: F64(contact.x_mm), y: F64(contact.y_mm) } / 1000.0
   (x, y) = pixel(place, plan.pool.radius())
   size = number(F64(contact.speed_um_s).sqrt() / 45.0)
-  "<circle cx='{x}' cy='{y}' r='{size}' fill='{color_of(plan, bowls, contact)}'/>"
+  color = color_of(Meeting.of(contact, bowls), plan.wish)
+  "<circle cx='{x}' cy='{y}' r='{size}' fill='{color}'/>"
 }
 
 // Each chime is a stroke between its two pitches, on a grid of whole octaves.
@@ -102,9 +101,10 @@ fn timeline(plan: Plan, performance: Performance, seconds: Seconds) -> Html {
 
   for contact in log {
     x = number(timeline_left + timeline_width * F64(contact.sample) / F64(seconds * sample_rate))
-    first = height_of(cents[contact.pair.first], lowest, highest)
-    second = height_of(cents[contact.pair.second], lowest, highest)
-    color = color_of(plan, bowls, contact)
+    met = Meeting.of(contact, bowls)
+    first = height_of(met.first.pitch.cents, lowest, highest)
+    second = height_of(met.second.pitch.cents, lowest, highest)
+    color = color_of(met, plan.wish)
     parts.push("<path d='M{x} {first}V{second}' stroke='{color}' stroke-opacity='0.4'/>")
     parts.push("<path d='M{x} {first}h0M{x} {second}h0' stroke='{color}' stroke-width='4'/>")
   }

@@ -45,6 +45,8 @@ pub data BadPlan { message: Text }
 // The distance to a place that's exactly on the wall can round to a hair over the radius.
 const rounding_meters = 1e-9
 
+pub fn Wish.wants(self, interval: Interval) -> Bool { @intervals.has(interval) }
+
 pub fn Pool.radius(self) -> F64 { @diameter_m / 2.0 }
 
 // In meters, like every length in the simulation.

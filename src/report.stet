@@ -1,6 +1,7 @@
 // Words the results for the artist.
 import unicode
 import ./harmony { Interval }
+import ./meeting { Meeting }
 import ./plan { Plan }
 import ./score { Share }
 import ./search { Performance, Piece, Trial }
@@ -76,19 +77,13 @@ fn bowl_table(best: Performance) -> Text {
 }
 
 fn interval_table(plan: Plan, best: Performance) -> Text {
-  met = best.log.map(contact => {
-    harmony.nearest_interval(
-      best.bowls[contact.pair.first].pitch,
-      best.bowls[contact.pair.second].pitch,
-    ).0
-  })
-
+  met = best.log.map(contact => Meeting.of(contact, best.bowls).interval())
   var rows = List<List<Text>>()
   for interval in Interval.all {
     count = met.count(each => each == interval)
     if count == 0 { continue }
     var row: List<Text> = ["", interval.name, "{count}"]
-    if not plan.wish.intervals.has(interval) { row.push("not wanted") }
+    if not plan.wish.wants(interval) { row.push("not wanted") }
     rows.push(row)
   }
 

@@ -1,7 +1,7 @@
 // A take is one drift of a selection. Keeping every take's log could take gigabytes, so this is
 // what's kept in its place.
 import ./contacts { Contact }
-import ./harmony
+import ./meeting { Meeting }
 import ./plan { Bowl, Wish }
 import ./timing { Seconds, sample_rate }
 
@@ -13,10 +13,7 @@ pub fn Take.of(log: [Contact], seed: Int, bowls: [Bowl], wish: Wish, seconds: Se
   claim result.seed == seed and result.chimes == log.size
   claim result.longest_wait == longest_wait(log, seconds)
 
-  fit_percents = log.sum(contact => {
-    harmony.fit(bowls[contact.pair.first].pitch, bowls[contact.pair.second].pitch, wish.intervals)
-  })
-
+  fit_percents = log.sum(contact => Meeting.of(contact, bowls).fit(wish))
   Take { seed, chimes: log.size, fit_percents, longest_wait: longest_wait(log, seconds) }
 }
 
