@@ -3,8 +3,8 @@ import io
 import ./contact_log
 import ./mix { Mix }
 import ./picture
+import ./performance { Performance }
 import ./plan { Plan }
-import ./search { Performance }
 import ./timing { Playback, Seconds }
 import ./wav
 

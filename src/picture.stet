@@ -4,8 +4,8 @@ import markup
 import ./contacts { Contact }
 import ./current { Current, Vector, evenly_spread, place_of }
 import ./meeting { Meeting }
+import ./performance { Performance }
 import ./plan { Bowl, Plan, Pump, Wish }
-import ./search { Performance }
 import ./timing { Seconds, sample_rate }
 
 // The layout, in pixels.

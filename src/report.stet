@@ -2,9 +2,10 @@
 import unicode
 import ./harmony { Interval }
 import ./meeting { Meeting }
+import ./performance { Performance }
 import ./plan { Plan }
 import ./score { Share }
-import ./search { Performance, Piece, Trial }
+import ./search { Piece, Trial }
 import ./takes { longest_loop_wait }
 import ./timing { Playback, Seconds, sample_rate }
 

@@ -1,9 +1,9 @@
 // Runs the trials, and picks the best.
 import parallel
-import ./contacts { Contact }
 import ./current { Current }
 import ./drift { fastest_current, simulate_drift }
-import ./plan { Bowl, Plan, has_distinct_names }
+import ./performance { Performance }
+import ./plan { Plan, has_distinct_names }
 import ./proposals { Proposer, always_bowls_fit }
 import ./score { Score, score_of }
 import ./selection { Selection, are_among, follows_marks }
@@ -26,9 +26,6 @@ pub fn has_seeds_for(takes: TakeCount, first_seed: Int) -> Bool {
 }
 
 pub data Trial { selection: Selection, takes: List<Take>, score: Score }
-
-// What happens in one take. The log's pairs are positions in `bowls`.
-pub data Performance { bowls: List<Bowl>, log: List<Contact> }
 
 // `performance` is the take at `saved_take` of the trial at `best`.
 pub data Piece { trials: List<Trial>, best: Size, saved_take: Size, performance: Performance }
