@@ -42,10 +42,13 @@ pub fn always_bowls_fit(plan: Plan) -> Bool {
 }
 
 // Returns none unless her marks allow a selection of two or more bowls that can float together.
+// Otherwise its first proposal is never none. Always bowls that don't fit are the caller's to
+// refuse.
 pub fn Proposer.new(plan: Plan, seed: Int) -> Proposer? {
+  proved require always_bowls_fit(plan)
+
   claim if result is some(proposer) { identical(proposer.plan, plan) }
 
-  if not always_bowls_fit(plan) { return none }
   required = Draft.of_always_bowls(plan)
   unmarked = positions_marked(plan, none)
 

@@ -2,6 +2,7 @@ import ./samples { bowl, chromatic_bowls, marked, plan_with }
 
 // Asks for selections until there are no more, by both ways of making them.
 fn every_proposal(plan: Plan, seed: Int) -> List<Selection> {
+  if not always_bowls_fit(plan) { return [] }
   var proposer = Proposer.new(plan, seed) else return []
   var all: List<Selection> = [proposer.fresh(0.5) else panic("there's always a first")]
   while proposer.vary(all[0], 1.0) is some(selection) { all.push(selection) }

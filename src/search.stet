@@ -105,9 +105,10 @@ pub fn compose(plan: Plan, settings: Settings) -> Piece uses nothing {
   if not always_bowls_fit(plan) { fail NoPiece.crowded }
   current = Current.new(plan.pool)
   if current.top_speed() > fastest_current { fail NoPiece.torrent }
+  proposer = Proposer.new(plan, settings.seed) else fail NoPiece.no_room
 
-  trials = run_trials(plan, current, settings)
-  best = best_of(trials) else fail NoPiece.no_room
+  trials = run_trials(plan, current, settings, proposer)
+  best = best_of(trials)
   saved_take = most_typical(trials[best].takes) else fail NoPiece.silence
   performance = replay(plan, current, settings, trials[best], saved_take)
   Piece { trials, best, saved_take, performance }
@@ -131,7 +132,10 @@ fn replay(plan: Plan, current: Current, settings: Settings, trial: Trial, at: Si
 }
 
 // The earliest trial wins a tie.
-fn best_of(trials: [Trial]) -> Size? { trials.find_max_by(trial => trial.score.total) }
+fn best_of(trials: [Trial]) -> Size {
+  trials.find_max_by(trial => trial.score.total)
+    else panic("a proposer always has a first selection")
+}
 
 fn run_trial(plan: Plan, current: Current, settings: Settings, selection: Selection) -> Trial {
   claim result.selection == selection
@@ -153,7 +157,14 @@ fn run_trial(plan: Plan, current: Current, settings: Settings, selection: Select
 }
 
 // Runs fewer trials than the settings ask for only if it finds no new selection to try.
-fn run_trials(plan: Plan, current: Current, settings: Settings) -> List<Trial> {
+fn run_trials(
+  plan: Plan,
+  current: Current,
+  settings: Settings,
+  take proposer: Proposer,
+) -> List<Trial> {
+  proved require identical(proposer.plan, plan)
+
   claim every trial in result { trial == run_trial(plan, current, settings, trial.selection) }
   claim every run_round(_, _, _, _) returned tried { are_kept(tried, result) }
   claim result.size <= settings.trials
@@ -168,7 +179,6 @@ fn run_trials(plan: Plan, current: Current, settings: Settings) -> List<Trial> {
     }
   }
 
-  var proposer = Proposer.new(plan, settings.seed) else return []
   var trials = List<Trial>()
   wanted_chimes =
     plan.wish.chimes_per_minute.chimes_in(settings.seconds * settings.takes).to_float()
