@@ -118,11 +118,16 @@ spec fn are_kept(tried: [Trial], kept: [Trial]) -> Bool {
   every trial in tried { kept.has(trial) }
 }
 
-// Whether the trial has a take for each seed, and scores zero just if they're all silent.
-spec fn has_its_takes(trial: Trial, settings: Settings) -> Bool {
+// Whether the trial has a take for each seed, with as many chimes as that seed's drift, and scores
+// zero just if they're all silent.
+spec fn has_its_takes(trial: Trial, plan: Plan, current: Current, settings: Settings) -> Bool {
   trial.takes.size == settings.takes
     and (trial.score.total == 0) == (every each in trial.takes { each.chimes == 0 })
-    and every at, each in trial.takes { each.seed == settings.seed + at }
+    and every at, each in trial.takes {
+      bowls = trial.selection.bowls(plan.bowls)
+      each.seed == settings.seed + at
+        and each.chimes == simulate_drift(current, bowls, settings.seconds, each.seed).size
+    }
 }
 
 // The trials keep no logs, and drifting again gives the same one.
@@ -171,13 +176,7 @@ fn run_trials(
   claim every trial in result { follows_marks(trial.selection.is_chosen, plan.bowls) }
 
   // The saved take is chosen by these facts, and then drifted again.
-  claim every trial in result { has_its_takes(trial, settings) }
-  claim every trial in result {
-    every each in trial.takes {
-      bowls = trial.selection.bowls(plan.bowls)
-      each.chimes == simulate_drift(current, bowls, settings.seconds, each.seed).size
-    }
-  }
+  claim every trial in result { has_its_takes(trial, plan, current, settings) }
 
   var trials = List<Trial>()
   wanted_chimes =
@@ -198,15 +197,11 @@ fn run_round(plan: Plan, current: Current, settings: Settings, round: [Selection
   // Each selection gives its own trial.
   claim result.size == round.size
     and every at, selection in round { result[at] == run_trial(plan, current, settings, selection) }
-  claim every at, trial in result {
-    trial.selection == round[at] and has_its_takes(trial, settings)
-  }
 
-  claim every trial in result {
-    every each in trial.takes {
-      bowls = trial.selection.bowls(plan.bowls)
-      each.chimes == simulate_drift(current, bowls, settings.seconds, each.seed).size
-    }
+  // This follows from the claim above, but only if `run_trial` returns, and only here does the
+  // prover know that it did. `compose` needs it to show that the take that it saves isn't silent.
+  claim every at, trial in result {
+    trial.selection == round[at] and has_its_takes(trial, plan, current, settings)
   }
 
   parallel.map(round, selection => run_trial(plan, current, settings, selection))
