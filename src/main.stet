@@ -5,8 +5,9 @@ import ./chosen
 import ./output
 import ./plan { BadPlan }
 import ./report
-import ./search { NoPiece, Settings, TakeCount, TrialCount, has_seeds_for }
+import ./search { NoPiece }
 import ./timing { Playback, Seconds }
+import ./trial { Settings, TakeCount, TrialCount, has_seeds_for }
 
 // Chooses which bowls to float in a pool, and renders how they chime.
 data Options {

@@ -5,9 +5,10 @@ import ./meeting { Meeting }
 import ./performance { Performance }
 import ./plan { Plan }
 import ./score { Share }
-import ./search { Piece, Trial }
+import ./search { Piece }
 import ./takes { longest_loop_wait }
 import ./timing { Playback, Seconds, sample_rate }
+import ./trial { Trial }
 
 pub fn summary(plan: Plan, piece: Piece, seconds: Seconds, playback: Playback) -> Text
     uses nothing {

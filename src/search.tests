@@ -1,5 +1,7 @@
 import ./plan { Pool, Pump }
 import ./samples { bowl, chromatic_bowls, marked, plan_with, small_plan }
+import ./score { Score, score_of }
+import ./takes { Take }
 
 test "the piece is the best of the trials, and has only her bowls, once each" {
   given = plan_with(chromatic_bowls())
