@@ -47,8 +47,9 @@ fn run(plan_file: Path, folder: Path, settings: Settings, playback: Playback) {
   }
 
   claim before chosen.marked_plan(marked_text, selection) {
-    last plan.parse(marked_text) returned _
-      and any search.compose returned found { selection == found.trials[found.best].selection }
+    last plan.parse(marked_text) returned _ and any search.compose returned found {
+      selection == found.trials[found.best_trial].selection
+    }
   }
 
   claim before report.summary(reported_plan, reported, seconds, reported_playback) {
@@ -70,7 +71,7 @@ fn run(plan_file: Path, folder: Path, settings: Settings, playback: Playback) {
   }
 
   piece = search.compose(given, settings)
-  chosen_set = chosen.marked_plan(plan_text, piece.trials[piece.best].selection)
+  chosen_set = chosen.marked_plan(plan_text, piece.trials[piece.best_trial].selection)
   output.save(folder, given, piece.performance, settings.seconds, playback, chosen_set)
   Console.print(report.summary(given, piece, settings.seconds, playback))
 }

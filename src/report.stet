@@ -3,9 +3,9 @@ import unicode
 import ./harmony { Interval }
 import ./meeting { Meeting }
 import ./performance { Performance }
+import ./piece { Piece }
 import ./plan { Plan }
 import ./score { Share }
-import ./search { Piece }
 import ./takes { longest_loop_wait }
 import ./timing { Playback, Seconds, sample_rate }
 import ./trial { Trial }
@@ -17,12 +17,12 @@ pub fn summary(plan: Plan, piece: Piece, seconds: Seconds, playback: Playback) -
   claim before longest_loop_wait(log, length) { log == piece.performance.log and length == seconds }
 
   best = piece.performance
-  winner = piece.trials[piece.best]
+  winner = piece.trials[piece.best_trial]
   chimes = trial_rate(winner, seconds)
   wished = plan.wish.chimes_per_minute.shortest_text()
   text = """
     {trial_table(piece, seconds)}
-    Trial {piece.best + 1} is the best, with a score of {percent(winner.score.total)} out of 100.
+    Trial {piece.best_trial + 1} is the best, with a score of {percent(winner.score.total)} out of 100.
     It chimes {chimes} times a minute, and you asked for {wished}.
 
     Float these {best.bowls.size} of your {plan.bowls.size} bowls:
@@ -56,7 +56,7 @@ fn trial_table(piece: Piece, seconds: Seconds) -> Text {
       percent(trial.score.harmony),
       percent(trial.score.total),
     ])
-    if at == piece.best { rows[at + 1].push("best") }
+    if at == piece.best_trial { rows[at + 1].push("best") }
   }
 
   unicode.format_table(rows, [:right, :right, :right, :right, :right, :right])
@@ -94,7 +94,7 @@ fn interval_table(plan: Plan, best: Performance) -> Text {
 
 // A single take needs no list.
 fn take_lines(piece: Piece, seconds: Seconds) -> Text {
-  takes = piece.trials[piece.best].takes
+  takes = piece.trials[piece.best_trial].takes
   if takes.size < 2 { return "" }
 
   var lines = ""

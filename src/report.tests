@@ -20,7 +20,7 @@ test "the summary gives the trials, the bowls and the intervals" {
     trial_of(given, [true, true, true, false], [log]),
   ]
 
-  piece = Piece { trials, best: 1, saved_take: 0, performance: Performance { bowls, log } }
+  piece = Piece { trials, best_trial: 1, saved_take: 0, performance: Performance { bowls, log } }
   expect summary(given, piece, 6, :once) == """
     trial  bowls  chimes/min  density  harmony  score
         1      2         0.0      0.0      0.0    0.0

@@ -1,19 +1,16 @@
 // Decides which selections to try, round by round, and picks the best.
 import ./current { Current }
 import ./drift { fastest_current, simulate_drift }
-import ./performance { Performance }
-import ./plan { Plan, has_distinct_names }
+import ./piece { Piece }
+import ./plan { Plan }
 import ./proposals { Proposer, always_bowls_fit }
-import ./selection { Selection, are_among, follows_marks }
-import ./takes { is_most_typical, most_typical }
+import ./selection { Selection, follows_marks }
+import ./takes { most_typical }
 import ./trial { Settings, Trial, has_its_takes, replay, run_round, run_trial }
 
 // This many trials run side by side, and the next ones learn from them. It doesn't depend on the
 // number of cores, so that every machine makes the same piece.
 const round_size = 8
-
-// `performance` is the take at `saved_take` of the trial at `best`.
-pub data Piece { trials: List<Trial>, best: Size, saved_take: Size, performance: Performance }
 
 pub table NoPiece | message: Str {
   no_room         | "it takes two bowls that together cover no more than half of the pool"
@@ -24,12 +21,7 @@ pub table NoPiece | message: Str {
 
 // Neither this nor what renders a piece may use a port, so the same input gives the same piece.
 pub fn compose(plan: Plan, settings: Settings) -> Piece uses nothing {
-  // No trial scored more than the best one.
-  claim if succeeds {
-    result.best < result.trials.size and every trial in result.trials {
-      trial.score.total <= result.trials[result.best].score.total
-    }
-  }
+  claim if succeeds { piece.follows_the_rules(result, plan, settings) }
 
   // Each trial's takes are drifts of its own bowls in her pool, and they earn its score.
   claim if succeeds {
@@ -38,54 +30,15 @@ pub fn compose(plan: Plan, settings: Settings) -> Piece uses nothing {
     }
   }
 
-  // Every trial that was run is among those, and the only other drift is the saved take's replay.
-  claim if succeeds {
-    every run_round(_, _, _, _) returned tried { are_kept(tried, result.trials) }
+  // Every trial that's run is kept, and there's always a piece if any take of any of them chimed.
+  claim every run_round(_, _, _, _) returned tried {
+    if succeeds { are_kept(tried, result.trials) } else { are_silent(tried) }
   }
 
+  // Her seed chooses the trials, and the only other drift is the saved take's replay.
+  claim before Proposer.new(given, seed) { identical(given, plan) and seed == settings.seed }
   claim never uses simulate_drift except [run_round, replay]
   claim replay.calls.size <= 1
-
-  // There are no more trials than she asked for, and her seed chooses them.
-  claim if succeeds { result.trials.size <= settings.trials }
-  claim before Proposer.new(given, seed) { identical(given, plan) and seed == settings.seed }
-
-  // The performance is the best trial's most typical take.
-  claim if succeeds {
-    is_most_typical(result.trials[result.best].takes, result.saved_take)
-  }
-
-  claim if succeeds {
-    identical(result.performance.bowls, result.trials[result.best].selection.bowls(plan.bowls))
-  }
-
-  claim if succeeds {
-    Performance { bowls, log } = result.performance
-    seed = result.trials[result.best].takes[result.saved_take].seed
-    seed == settings.seed + result.saved_take
-      and log == simulate_drift(Current.new(plan.pool), bowls, settings.seconds, seed)
-  }
-
-  // A piece is never silent, and there's always one if any take of any trial chimed.
-  claim if succeeds { not result.performance.log.is_empty() }
-  claim if fails {
-    every run_round(_, _, _, _) returned tried {
-      every trial in tried {
-        every each in trial.takes { each.chimes == 0 }
-      }
-    }
-  }
-
-  // Every trial has all of her always bowls, and none of her never bowls.
-  claim if succeeds {
-    every trial in result.trials { follows_marks(trial.selection.is_chosen, plan.bowls) }
-  }
-
-  // Its bowls are hers, and none is used twice.
-  claim if succeeds { are_among(result.performance.bowls, plan.bowls) }
-  claim if succeeds and has_distinct_names(plan.bowls) {
-    has_distinct_names(result.performance.bowls)
-  }
 
   if not always_bowls_fit(plan) { fail NoPiece.crowded }
   current = Current.new(plan.pool)
@@ -93,14 +46,20 @@ pub fn compose(plan: Plan, settings: Settings) -> Piece uses nothing {
   proposer = Proposer.new(plan, settings.seed) else fail NoPiece.no_room
 
   trials = run_trials(plan, current, settings, proposer)
-  best = best_of(trials)
-  saved_take = most_typical(trials[best].takes) else fail NoPiece.silence
-  performance = replay(plan, current, settings, trials[best], saved_take)
-  Piece { trials, best, saved_take, performance }
+  best_trial = best_of(trials)
+  saved_take = most_typical(trials[best_trial].takes) else fail NoPiece.silence
+  performance = replay(plan, current, settings, trials[best_trial], saved_take)
+  Piece { trials, best_trial, saved_take, performance }
 }
 
 spec fn are_kept(tried: [Trial], kept: [Trial]) -> Bool {
   every trial in tried { kept.has(trial) }
+}
+
+spec fn are_silent(tried: [Trial]) -> Bool {
+  every trial in tried {
+    every each in trial.takes { each.chimes == 0 }
+  }
 }
 
 // The earliest trial wins a tie.

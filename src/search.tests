@@ -1,3 +1,4 @@
+import ./performance { Performance }
 import ./plan { Pool, Pump }
 import ./samples { bowl, chromatic_bowls, marked, plan_with, small_plan }
 import ./score { Score, score_of }
@@ -29,8 +30,8 @@ test "each trial scores as its takes' logs do end to end, and a typical take of 
     logs = List.filled_by(takes, k => simulate_drift(Current.new(given.pool), bowls, 5, seed + k))
     joined = logs.flat_map(log => log)
     earned = score_of([Take.of(joined, seed, bowls, given.wish, 5 * takes)], given.wish, 5 * takes)
-    expect trial.score == earned and earned.total <= piece.trials[piece.best].score.total
-    if at != piece.best { continue }
+    expect trial.score == earned and earned.total <= piece.trials[piece.best_trial].score.total
+    if at != piece.best_trial { continue }
 
     average = F64(joined.size) / F64(takes)
     typical = logs.filter(log => not log.is_empty()).min_by(log => (F64(log.size) - average).abs())
@@ -76,7 +77,7 @@ test "the search comes near to the wish, whether it's sparse or busy" {
   var given = plan_with(chromatic_bowls())
   given.wish.chimes_per_minute = each(12, 90)
   piece = compose(given, Settings { seconds: 30, trials: 24, seed: 1 })
-  score = piece.trials[piece.best].score
+  score = piece.trials[piece.best_trial].score
   expect score.density >= 800_000 and score.harmony >= 700_000
 }
 
