@@ -1,7 +1,6 @@
 import ./contacts { Contact }
 import ./samples { bowl, contact, plan_with }
 import ./selection { Selection }
-import ./takes { Take }
 
 // Each log is a take of 6 s, and the seeds count up from 7.
 fn trial_of(given: Plan, is_chosen: [Bool], logs: [List<Contact>]) -> Trial {
