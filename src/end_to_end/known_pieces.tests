@@ -33,28 +33,12 @@ test "a piece's four files are known byte for byte, and --loop changes only the 
   })
 }
 
-// This is the example in README.md.
+const kitchen: [u8] = embed "../../examples/kitchen.json"
+
+// README.md shows this plan and its report.
 test "a search with the usual options gives its known piece" with scenarios {
   with_tool(() => {
-    write_file(
-      "plan.json",
-      """
-        \{
-          "pool": \{
-            "diameter_m": 1.5,
-            "pumps": [\{"x_m": 0, "y_m": -0.55, "heading_degrees": 10, "speed_cm_s": 25}]
-          },
-          "wish": \{"chimes_per_minute": 3, "intervals": ["major_third", "fourth", "fifth"]},
-          "bowls": [
-            \{"name": "salad", "diameter_cm": 26, "pitch": "G4", "float": "always"},
-            \{"name": "soup", "diameter_cm": 19, "pitch": "C5", "ring_seconds": 5},
-            \{"name": "rice", "diameter_cm": 15, "pitch": "Eb5-12"},
-            \{"name": "tea", "diameter_cm": 14, "pitch": "659.3 Hz"}
-          ]
-        }
-        """,
-    )
-
+    write_file("plan.json", kitchen)
     expect report_of("plan.json --out piece") == """
       trial  bowls  chimes/min  density  harmony  score
           1      2         0.5     16.7    100.0   16.7
