@@ -61,9 +61,9 @@ These are the ones that neither SPEC.md nor README.md gives.
 - A loop sounds as the take would if it had always been repeating. So it has no fade, and the first
   time that it's played, it may begin partway through the last chimes' rings.
 - The log has names as they are, so a spreadsheet may work out one that starts with = or +.
-- chosen.json is laid out afresh, but keeps each value as it was written, and a field that the plan
-  left out is still left out. So a wish of 4.5e1 stays that way, though the report gives it in its
-  shortest form, 45.
+- In chosen.json, only the marks and the layout differ from the plan. A field that the plan left out
+  is still left out, and a wish of 4.5e1 stays that way, though the report gives it in its shortest
+  form, 45.
 - A folder whose path has `..` after a folder that doesn't exist, such as `new/../piece`, is refused
   before the search.
 - A run replaces the four files in its folder, once it has written all the new ones in
